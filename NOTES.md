@@ -1,0 +1,27 @@
+# Notes
+
+## Open questions
+SPEC.md is silent on these. Each has the answer that is least likely to lift a neighbor's line.
+
+- **Is a touch a crossing?** Yes. Lines that share even one point cross, as when one ends on the
+  other. Any gap at all, however small, is a near miss.
+- **What is the order when crossing strings have the same time?** Either may be on top, so both are
+  listed, with whatever lies on either. They share a step, which is marked uncertain.
+- **What if a string is set and hauled at the same recorded time?** It was hauled and reset, so it's
+  in the water, whichever row comes first.
+- **What if a string is set twice with no haul between?** That's a reset whose haul wasn't logged.
+- **What if a string is reset somewhere else?** A string has one list of bends, which is where it
+  lies now. Whoever moves it changes that list.
+- **Who is asking for a hauling order?** The requested string's owner, who is therefore not on the
+  list of people to call.
+
+## Rules that must always hold
+1. I'm never told to haul a string before one that lies on top of it, and no such string is left
+   off my list.
+2. I'm never told to haul a string that isn't in the way.
+3. Every crossing and overlap is found, and a near miss is never counted as one.
+4. A string that's reset lies above everything that was then in the water, and one that's hauled is
+   in nobody's way.
+5. Crossing strings with the same recorded time are reported as uncertain, and never guessed.
+6. I'm told to call everyone else whose gear is on my list.
+7. A proposed line is called clear exactly when it crosses nothing in the water.
