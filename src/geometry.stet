@@ -60,3 +60,28 @@ pub fn Leg.meets(self, other: Leg) -> Bool {
   gap = Leg { from: @from, to: other.from }
   is_between(cross(gap, other), 0, whole) and is_between(cross(gap, self), 0, whole)
 }
+
+// An upright rectangle, which rules out most pairs of lines without looking at their legs.
+pub data Bounds { west: Int, east: Int, south: Int, north: Int }
+
+pub fn Bounds.of(leg: Leg) -> Bounds {
+  Bounds {
+    west: min(leg.from.x, leg.to.x),
+    east: max(leg.from.x, leg.to.x),
+    south: min(leg.from.y, leg.to.y),
+    north: max(leg.from.y, leg.to.y),
+  }
+}
+
+pub fn Bounds.union(self, other: Bounds) -> Bounds {
+  Bounds {
+    west: min(@west, other.west),
+    east: max(@east, other.east),
+    south: min(@south, other.south),
+    north: max(@north, other.north),
+  }
+}
+
+pub fn Bounds.overlaps(self, other: Bounds) -> Bool {
+  @west <= other.east and other.west <= @east and @south <= other.north and other.south <= @north
+}

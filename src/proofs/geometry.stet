@@ -131,3 +131,15 @@ proof fn tests_are_exact(a: Leg, b: Leg) {
     }
   }
 }
+
+// Legs can only share a point if the rectangles around them overlap.
+pub proof fn sharing_legs_are_close(a: Leg, b: Leg) {
+  claim if share_a_point(a, b) { Bounds.of(a).overlaps(Bounds.of(b)) }
+
+  prove every parts: Parts {
+    if is_same_point(a, b, parts) { Bounds.of(a).overlaps(Bounds.of(b)) }
+  } by {
+    ranges_overlap(a.from.x, a.to.x, b.from.x, b.to.x, parts)
+    ranges_overlap(a.from.y, a.to.y, b.from.y, b.to.y, parts)
+  }
+}

@@ -1,0 +1,5 @@
+// Short ways to write what the tests need.
+import ./geometry { Point }
+import ./lines { Line }
+
+pub fn line(bends: [(Int, Int)]) -> Line { Line(bends.map(((x, y)) => Point { x, y })) }
