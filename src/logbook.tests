@@ -1,0 +1,28 @@
+import ./samples { minute }
+
+fn set(string: Size, at: Int) -> Entry { Entry { string, time: minute(at), event: :set } }
+fn haul(string: Size, at: Int) -> Entry { Entry { string, time: minute(at), event: :haul } }
+
+test "a string is in the water from its set until its haul" {
+  expect current_sets([], 2) == []
+  expect current_sets([set(1, 1), set(0, 2)], 2) == [set(0, 2), set(1, 1)]
+  expect current_sets([set(0, 1), set(1, 2), haul(0, 3)], 2) == [set(1, 2)]
+  expect current_sets([haul(0, 3)], 1) == []
+}
+
+test "a reset counts from its own time, with or without a haul" {
+  expect current_sets([set(0, 1), haul(0, 2), set(0, 3)], 1) == [set(0, 3)]
+  expect current_sets([set(0, 1), set(0, 3)], 1) == [set(0, 3)]
+}
+
+test "a set and a haul at the same time leave the string in the water" {
+  expect current_sets([set(0, 1), haul(0, 2), set(0, 2)], 1) == [set(0, 2)]
+  expect current_sets([set(0, 1), set(0, 2), haul(0, 2)], 1) == [set(0, 2)]
+}
+
+type Few = Int where 0 <= it <= 2
+
+test "the order of the log's rows doesn't matter" (rows: List<(Few, Few, Event)>) {
+  log = rows.map(((string, at, event)) => Entry { string, time: minute(at), event })
+  expect current_sets(log, 3) == current_sets(log.reversed(), 3)
+}
