@@ -48,3 +48,15 @@ pub fn Line.crosses(self, other: Line) -> Bool {
     Bounds.of(ours).overlaps(other.bounds) and other.legs.any(theirs => ours.meets(theirs))
   })
 }
+
+pub proof fn crossing_is_mutual(a: Line, b: Line) {
+  claim if lines_cross(a, b) { lines_cross(b, a) }
+
+  prove every ours in a.legs {
+    every theirs in b.legs {
+      if share_a_point(ours, theirs) { share_a_point(theirs, ours) }
+    }
+  } by {
+    geometry.sharing_is_mutual(ours, theirs)
+  }
+}

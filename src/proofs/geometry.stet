@@ -143,3 +143,13 @@ pub proof fn sharing_legs_are_close(a: Leg, b: Leg) {
     ranges_overlap(a.from.y, a.to.y, b.from.y, b.to.y, parts)
   }
 }
+
+pub proof fn sharing_is_mutual(a: Leg, b: Leg) {
+  claim if share_a_point(a, b) { share_a_point(b, a) }
+
+  prove every parts: Parts {
+    if is_same_point(a, b, parts) { share_a_point(b, a) }
+  } by {
+    witness(a, b, parts)
+  }
+}

@@ -1,0 +1,104 @@
+// The strings that are in the water, and which of them lie on which.
+import ./lines { Line, lines_cross }
+import ./logbook { Entry, is_current_set }
+
+pub data Owner { name: Text, phone: Text }
+pub data PotString { name: Text, owner: Owner, line: Line }
+
+// A string that's in the water. Other modules refer to one by its position in a list, `water`.
+pub data Laid { string: PotString, set_at: Moment }
+
+pub fn in_water(strings: [PotString], log: [Entry]) -> List<Laid> {
+  require every entry in log { entry.string < strings.size }
+  claim every laid in result {
+    any entry in log {
+      is_current_set(log, entry) and laid == laid_by(strings, entry)
+    }
+  }
+
+  claim every entry in log {
+    if is_current_set(log, entry) { result.has(laid_by(strings, entry)) }
+  }
+
+  logbook.current_sets(log, strings.size)
+    .map(entry => Laid { string: strings[entry.string], set_at: entry.time })
+}
+
+spec fn laid_by(strings: [PotString], entry: Entry) -> Laid {
+  require entry.string < strings.size
+
+  Laid { string: strings[entry.string], set_at: entry.time }
+}
+
+pub spec fn lies_on(upper: Laid, lower: Laid) -> Bool {
+  lines_cross(upper.string.line, lower.string.line) and upper.set_at > lower.set_at
+}
+
+pub spec fn is_tied_with(one: Laid, other: Laid) -> Bool {
+  lines_cross(one.string.line, other.string.line) and one.set_at == other.set_at
+}
+
+// How one string lies across another. It's uncertain if they have the same recorded time.
+pub type Layer = on_top | uncertain
+
+// Returns none if `upper` is clear of `lower`, or lies under it.
+pub fn layer(upper: Laid, lower: Laid) -> Layer? {
+  claim (result == :on_top) == lies_on(upper, lower)
+  claim (result == :uncertain) == is_tied_with(upper, lower)
+
+  if upper.set_at < lower.set_at or not upper.string.line.crosses(lower.string.line) { return none }
+  if upper.set_at == lower.set_at { :uncertain } else { :on_top }
+}
+
+// If it's uncertain, `upper` is just the string that's listed first.
+pub data Crossing { upper: Size, lower: Size, layer: Layer }
+
+spec fn is_true_of(water: [Laid], crossing: Crossing) -> Bool {
+  crossing.upper < water.size and crossing.lower < water.size and match crossing.layer {
+    :on_top => lies_on(water[crossing.upper], water[crossing.lower])
+    :uncertain =>
+      crossing.upper < crossing.lower and is_tied_with(water[crossing.upper], water[crossing.lower])
+  }
+}
+
+// Lists each pair of strings that cross, once.
+pub fn crossings(water: [Laid]) -> List<Crossing> {
+  claim every crossing: Crossing { result.has(crossing) == is_true_of(water, crossing) }
+
+  var found = List<Crossing>()
+  for upper in 0..water.size {
+    invariant every crossing: Crossing {
+      found.has(crossing) == (crossing.upper < upper and is_true_of(water, crossing))
+    }
+
+    for lower in 0..water.size {
+      invariant every crossing: Crossing {
+        found.has(crossing)
+          == ((crossing.upper < upper or (crossing.upper == upper and crossing.lower < lower))
+            and is_true_of(water, crossing))
+      }
+
+      if lower <= upper and water[lower].set_at == water[upper].set_at { continue }
+      if layer(water[upper], water[lower]) is some(how) {
+        found.push(Crossing { upper, lower, layer: how })
+      }
+    }
+  }
+
+  found
+}
+
+// So `crossings` leaves out no two strings that cross, whatever their times.
+pub proof fn every_crossing_is_listed(water: [Laid], one: Size, other: Size) {
+  require one < water.size, other < water.size, one != other
+  require lines_cross(water[one].string.line, water[other].string.line)
+  claim is_true_of(water, Crossing { upper: one, lower: other, layer: :on_top })
+    or is_true_of(water, Crossing { upper: other, lower: one, layer: :on_top })
+    or is_true_of(water, Crossing {
+      upper: min(one, other),
+      lower: max(one, other),
+      layer: :uncertain,
+    })
+
+  lines.crossing_is_mutual(water[one].string.line, water[other].string.line)
+}
