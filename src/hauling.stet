@@ -120,3 +120,12 @@ pub fn order(water: [Laid], requested: Size) -> List<Size> {
   strings.push(requested)
   strings
 }
+
+// Returns those of the order's strings that have to come up however the ties turn out.
+pub fn surely_needed(water: [Laid], requested: Size) -> List<Size> {
+  require requested < water.size
+  claim is_complete(water, requested, false, result)
+  claim every string in result { is_needed(water, requested, false, string) }
+
+  pile_on(water, requested, counts_ties: false)
+}

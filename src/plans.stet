@@ -1,0 +1,119 @@
+// A hauling order as a skipper gets it: numbered steps, the reason for each, and whom to call.
+import ./hauling
+import ./seabed { Laid, Owner, is_tied_with, layer, lies_on }
+
+// One string to haul. `lies_on` and `tied_with` are other strings of the same plan.
+pub data Haul {
+  string: Size,
+  step: Int,      // Strings with the same recorded time share a step, so that no tie is guessed.
+  is_sure: Bool,  // If it's false, the string is in the way only if a tie turns out that way.
+  lies_on: List<Size>,
+  tied_with: List<Size>,
+}
+
+pub fn plan(water: [Laid], requested: Size) -> List<Haul> {
+  require requested < water.size
+  claim result.map(haul => haul.string) == hauling.order(water, requested)
+  claim every haul in result {
+    haul.is_sure == hauling.surely_needed(water, requested).has(haul.string)
+  }
+
+  claim every haul in result {
+    every other in result {
+      (if lies_on(water[haul.string], water[other.string]) { haul.step < other.step })
+        and (if is_tied_with(water[haul.string], water[other.string]) { haul.step == other.step })
+    }
+  }
+
+  claim every haul in result {
+    every other in 0..water.size {
+      haul.tied_with.has(other)
+        == (other != haul.string and is_tied_with(water[haul.string], water[other]))
+    }
+  }
+
+  order = hauling.order(water, requested)
+  sure = Set.of(hauling.surely_needed(water, requested))
+  steps = step_numbers(order.map(string => water[string].set_at))
+  List.filled_by(order.size, i => {
+    string = order[i]
+    Haul {
+      string,
+      step: steps[i],
+      is_sure: sure.has(string),
+      lies_on: order.filter(other => layer(water[string], water[other]) == :on_top),
+      tied_with: ties_of(water, string),
+    }
+  })
+}
+
+fn ties_of(water: [Laid], string: Size) -> List<Size> {
+  require string < water.size
+  claim every other: Size {
+    result.has(other)
+      == (other < water.size and other != string and is_tied_with(water[string], water[other]))
+  }
+
+  var ties = List<Size>()
+  for other, laid in water {
+    invariant every done: Size {
+      ties.has(done)
+        == (done < other and done != string and is_tied_with(water[string], water[done]))
+    }
+
+    if other == string or laid.set_at != water[string].set_at { continue }
+    if layer(water[string], laid) == :uncertain { ties.push(other) }
+  }
+
+  ties
+}
+
+// Numbers times from 1, latest first, with one number for equal times.
+fn step_numbers(times: [Moment]) -> List<Int> {
+  proved require every i in 0..times.size {
+    every j in 0..i { times[j] >= times[i] }
+  }
+
+  claim result.size == times.size
+  claim every i in 0..times.size {
+    every j in 0..times.size { (result[i] < result[j]) == (times[i] > times[j]) }
+  }
+
+  var steps = List<Int>()
+  for at, time in times {
+    invariant steps.size == at and every step in steps { 1 <= step <= at }
+    invariant every i in 0..at {
+      every j in 0..at { (steps[i] < steps[j]) == (times[i] > times[j]) }
+    }
+
+    steps.push(
+      if at == 0 { 1 } else if time == times[at - 1] { steps[at - 1] } else { steps[at - 1] + 1 }
+    )
+  }
+
+  steps
+}
+
+// Returns the owners of the plan's strings, apart from the owner of the requested one.
+pub fn owners_to_call(water: [Laid], hauls: [Haul], requested: Size) -> List<Owner> {
+  require requested < water.size, every haul in hauls { haul.string < water.size }
+  claim every owner: Owner {
+    result.has(owner)
+      == (owner != water[requested].string.owner
+        and hauls.any(haul => water[haul.string].string.owner == owner))
+  }
+
+  var owners = List<Owner>()
+  for at, haul in hauls {
+    invariant every listed: Owner {
+      owners.has(listed)
+        == (listed != water[requested].string.owner
+          and hauls[..at].any(done => water[done.string].string.owner == listed))
+    }
+
+    owner = water[haul.string].string.owner
+    if owner != water[requested].string.owner { owners.push_unique(owner) }
+  }
+
+  owners
+}
