@@ -1,0 +1,72 @@
+// Reads the cooperative's files. Any mistake stops the run, since a row that's skipped could be a
+// neighbor's line.
+import time
+import unicode
+import ./geometry { Coordinate, Point, max_coordinate }
+import ./lines { Bends, Line }
+import ./logbook { Entry, Event }
+import ./seabed { Owner, PotString }
+import ./sheets { Row }
+
+// Finds a row's position by its name, whatever its case.
+pub type Names { positions: Map<Text, Size> }
+
+fn Names.add(edit self, row: Row, name: Str) {
+  key = unicode.name_key(name)
+  if @positions.has(key) { fail row.mistake("\"{name}\" is listed twice") }
+  @positions[key] = @positions.size
+}
+
+pub fn Names.find(self, name: Str) -> Size? { @positions.get(unicode.name_key(name)) }
+
+pub data Register { strings: List<PotString>, names: Names }
+
+pub fn read_strings(text: Str) -> Register {
+  var register = Register { strings: [], names: Names { positions: Map() } }
+  sheets.read(text, ["string", "owner", "phone", "bends"], row => {
+    name = row.cell("string")
+    register.names.add(row, name)
+    owner = Owner { name: row.cell("owner"), phone: row.cell("phone") }
+    register.strings.push(PotString { name, owner, line: read_line(row) })
+  })
+
+  register
+}
+
+pub fn read_log(text: Str, names: Names) -> List<Entry> {
+  var log = List<Entry>()
+  sheets.read(text, ["time", "string", "event"], row => {
+    (when, name, what) = (row.cell("time"), row.cell("string"), row.cell("event"))
+    log.push(Entry {
+      time: parse_time(when) else fail row.mistake("\"{when}\" isn't a time like 2027-01-05 06:30"),
+      string: names.find(name) else fail row.mistake("\"{name}\" isn't in the file of strings"),
+      event: Event.from_name(what.lower_ascii())
+        else fail row.mistake("\"{what}\" isn't set or haul"),
+    })
+  })
+
+  log
+}
+
+fn read_line(row: Row) -> Line {
+  points = row.cell("bends").split(';').map(bend => read_point(row, bend.trim()))
+  Line(Bends.of(points) else fail row.mistake("a line needs at least two bends, as in 0 0; 100 50"))
+}
+
+fn read_point(row: Row, bend: Str) -> Point {
+  [some(x), some(y)] = bend.words().map(word => word.to_int())
+    else fail row.mistake("\"{bend}\" isn't a bend in whole meters, like 100 -50")
+
+  (some(east), some(north)) = (Coordinate.of(x), Coordinate.of(y)) else fail row.mistake(
+    "\"{bend}\" is more than {max_coordinate.with_commas()} meters from 0 on an axis"
+  )
+
+  Point { x: east, y: north }
+}
+
+// All times are read from one clock, so they need no zone.
+fn parse_time(text: Str) -> Moment? {
+  parts = text.replace("T", " ")
+  [date, time_of_day] = parts.words().list() else return none
+  (try time.Date.parse(date)).at(try time.TimeOfDay.parse(time_of_day))
+}
