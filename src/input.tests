@@ -1,5 +1,4 @@
 import ./samples { line, minute }
-import ./sheets { Mistake }
 
 const header = "string,owner,phone,bends\n"
 
