@@ -15,7 +15,8 @@ data Options {
 }
 
 type Command =
-  | crossings  // list the strings that cross or overlap, and which is on top
+  | crossings            // list the strings that cross or overlap, and which is on top
+  | order(string: Text)  // list what must come up before a string, and whom to call
 
 Options is cli.Cli {
   strings as "-s --strings FILE", log as "-l --log FILE", command as "COMMAND"
@@ -31,12 +32,21 @@ fn read_file<T: Owned>(file: cli.File, parse: fn(Str) -> T fails Mistake) -> T {
   }
 }
 
+fn find_in_water(register: input.Register, water: [Laid], name: Str) -> Size {
+  position =
+    register.names.find(name) else fail Failure.refused("\"{name}\" isn't in the file of strings")
+  listed_name = register.strings[position].name
+  water.find_where(laid => laid.string.name == listed_name)
+    else fail Failure.refused("the log says that \"{listed_name}\" isn't in the water")
+}
+
 fn run(options: Options) {
   register = read_file(options.strings, text => input.read_strings(text))
   log = read_file(options.log, text => input.read_log(text, register.names))
   water = seabed.in_water(register.strings, log)
   output = match options.command {
     :crossings => report.crossings(water)
+    :order(name) => report.order(water, find_in_water(register, water, name))
   }
 
   io.with_stdout(print => print(output)) catch e {

@@ -37,6 +37,86 @@ test "crossings lists who is on top, and ties apart" with scenarios {
   })
 }
 
+test "order lists the steps and whom to call" with scenarios {
+  with_example(() => {
+    expect pots("order a1") == prints("""
+      3 strings must come up before A1 (Ann).
+
+      Step  String     Set               Why
+      1     C1 (Cara)  2027-01-05 06:40  lies on B1
+      2     C2 (Cara)  2027-01-04 08:10  lies on A1
+      3     B1 (Bo)    2027-01-04 05:45  lies on A1
+      4     A1 (Ann)   2027-01-03 07:00  requested
+
+      Call  Phone     About
+      Cara  555-0103  C1, C2
+      Bo    555-0102  B1
+      """)
+    expect pots("order B2") == prints("""
+      Nothing lies on B2 (Bo).
+
+      Step  String   Set               Why
+      1     B2 (Bo)  2027-01-04 06:20  requested
+
+      Nobody to call.
+      """)
+  })
+}
+
+test "order doesn't guess at a tie" with scenarios {
+  with_example(() => {
+    expect pots("order A2") == prints("""
+      1 string may have to come up before A2 (Ann).
+
+      Step  String    Set               Why
+      1     D1 (Dev)  2027-01-06 07:15  maybe: UNCERTAIN with A2
+      1     A2 (Ann)  2027-01-06 07:15  requested; UNCERTAIN with D1
+
+      UNCERTAIN: these have the same recorded time, so either may be on top.
+      Settle it between the owners before either is lifted.
+      Step  String    String
+      1     A2 (Ann)  D1 (Dev)
+
+      Call  Phone     About
+      Dev   555-0104  D1
+      """)
+  })
+}
+
+test "order counts what's sure apart from what depends on a tie" with scenarios {
+  with_example(() => {
+    write_file(
+      "log.csv",
+      """
+        time,string,event
+        2027-01-03 07:00,A1,set
+        2027-01-03 07:00:20,B1,set
+        2027-01-03 07:00:20,C1,set
+        """,
+    )
+    output = pots("order A1").stdout
+    expect output.starts_with("1 string must come up before A1 (Ann), and 1 more may have to.\n")
+    expect output.contains("B1 (Bo)    2027-01-03 07:00:20  lies on A1; UNCERTAIN with C1\n")
+    expect output.contains("C1 (Cara)  2027-01-03 07:00:20  maybe: UNCERTAIN with B1\n")
+  })
+}
+
+test "order refuses a string that's unknown or ashore" with scenarios {
+  with_example(() => {
+    expect pots("order Z9") == stops(1, `"Z9" isn't in the file of strings`)
+    expect pots("order d2") == stops(1, `the log says that "D2" isn't in the water`)
+  })
+}
+
+test "a name can't send codes to the terminal" with scenarios {
+  with_example(() => {
+    write_file("strings.csv", "string,owner,phone,bends\nA1,\u{1b}[2JAnn,1,0 0;1 1")
+    write_file("log.csv", "time,string,event\n2027-01-03 07:00,A1,set")
+    output = pots("order A1").stdout
+    expect output.contains("Ann") and not output.contains("\u{1b}")
+  })
+}
+
 test "with no entries in the log, the water is empty" with scenarios {
   with_example(() => {
     write_file("log.csv", "time,string,event\n")

@@ -1,5 +1,8 @@
 // The text that each command prints.
+import printf
+import time
 import unicode
+import ./plans { Haul }
 import ./seabed { Laid, PotString }
 
 pub fn crossings(water: [Laid]) -> Text {
@@ -19,6 +22,90 @@ pub fn crossings(water: [Laid]) -> Text {
   "{water.size.with_noun("string", "strings")} in the water, with {pairs}.\n"
     + section("", ["On top", "Underneath"], certain)
     + section(uncertain_title, ["String", "String"], uncertain)
+}
+
+pub fn order(water: [Laid], requested: Size) -> Text {
+  hauls = plans.plan(water, requested)
+  calls = plans.owners_to_call(water, hauls, requested).map(owner => {
+    theirs = hauls.map(haul => haul.string).filter(string => water[string].string.owner == owner)
+    row: List<Text> = [owner.name, owner.phone, names(water, theirs)]
+    row
+  })
+
+  summary(water[requested].string, hauls)
+    + section(
+      "",
+      ["Step", "String", "Set", "Why"],
+      hauls.map(haul => step_row(water, haul, requested)),
+    )
+    + section(
+      uncertain_title + "Settle it between the owners before either is lifted.\n",
+      ["Step", "String", "String"],
+      tie_rows(water, hauls),
+    )
+    + if calls.is_empty() {
+      "\nNobody to call.\n"
+    } else {
+      section("", ["Call", "Phone", "About"], calls)
+    }
+}
+
+fn summary(requested: PotString, hauls: [Haul]) -> Text {
+  name = printf.replace_control_chars(with_owner(requested))
+  sure = hauls.count(haul => haul.is_sure) - 1
+  unsure = hauls.count(haul => not haul.is_sure)
+  must = "{sure.with_noun("string", "strings")} must come up before {name}"
+  match (sure, unsure) {
+    (0, 0) => "Nothing lies on {name}.\n"
+    (_, 0) => "{must}.\n"
+    (0, _) => "{unsure.with_noun("string", "strings")} may have to come up before {name}.\n"
+    else => "{must}, and {unsure.with_commas()} more may have to.\n"
+  }
+}
+
+fn step_row(water: [Laid], haul: Haul, requested: Size) -> List<Text> {
+  var reasons = List<Text>()
+  if haul.string == requested { reasons.push("requested") }
+  if not haul.lies_on.is_empty() { reasons.push("lies on {names(water, haul.lies_on)}") }
+  if not haul.tied_with.is_empty() {
+    reasons.push("UNCERTAIN with {names(water, haul.tied_with)}")
+  }
+
+  why = reasons.join("; ")
+  laid = water[haul.string]
+  [
+    "{haul.step}",
+    with_owner(laid.string),
+    time_text(laid.set_at),
+    if haul.is_sure { why } else { "maybe: {why}" },
+  ]
+}
+
+fn tie_rows(water: [Laid], hauls: [Haul]) -> List<List<Text>> {
+  var rows = List<List<Text>>()
+  for haul in hauls {
+    for other in haul.tied_with {
+      if haul.string > other { continue }  // Each tie is in both strings' lists.
+      rows.push([
+        "{haul.step}",
+        with_owner(water[haul.string].string),
+        with_owner(water[other].string),
+      ])
+    }
+  }
+
+  rows
+}
+
+fn names(water: [Laid], strings: [Size]) -> Text {
+  strings.map(string => water[string].string.name).join(", ")
+}
+
+// Leaves out seconds only if they're zero, so that different times never look the same.
+fn time_text(moment: Moment) -> Text {
+  clock = time.time_of_day(moment)
+  if clock.second != 0 or clock.ms != 0 { return "{time.date(moment)} {clock}" }
+  "{time.date(moment)} {clock.hour.zero_pad(2)}:{clock.minute.zero_pad(2)}"
 }
 
 const uncertain_title = "UNCERTAIN: these have the same recorded time, so either may be on top.\n"
