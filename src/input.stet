@@ -5,6 +5,7 @@ import unicode
 import ./geometry { Coordinate, Point, max_coordinate }
 import ./lines { Bends, Line }
 import ./logbook { Entry, Event }
+import ./proposals { Proposal }
 import ./seabed { Owner, PotString }
 import ./sheets { Row }
 
@@ -46,6 +47,17 @@ pub fn read_log(text: Str, names: Names) -> List<Entry> {
   })
 
   log
+}
+
+pub fn read_proposals(text: Str) -> List<Proposal> {
+  var proposed = List<Proposal>(), names = Names { positions: Map() }
+  sheets.read(text, ["line", "bends"], row => {
+    name = row.cell("line")
+    names.add(row, name)
+    proposed.push(Proposal { name, line: read_line(row) })
+  })
+
+  proposed
 }
 
 fn read_line(row: Row) -> Line {

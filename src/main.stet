@@ -17,6 +17,8 @@ data Options {
 type Command =
   | crossings            // list the strings that cross or overlap, and which is on top
   | order(string: Text)  // list what must come up before a string, and whom to call
+  // say which lines cross nothing, from a CSV file with line and bends
+  | check(proposals: cli.File)
 
 Options is cli.Cli {
   strings as "-s --strings FILE", log as "-l --log FILE", command as "COMMAND"
@@ -47,6 +49,7 @@ fn run(options: Options) {
   output = match options.command {
     :crossings => report.crossings(water)
     :order(name) => report.order(water, find_in_water(register, water, name))
+    :check(file) => report.check(water, read_file(file, text => input.read_proposals(text)))
   }
 
   io.with_stdout(print => print(output)) catch e {

@@ -3,11 +3,13 @@ import server/scenarios { CommandResult, run_command, start_command, write_file 
 
 const example_strings: [u8] = embed "../example/strings.csv"
 const example_log: [u8] = embed "../example/log.csv"
+const example_proposals: [u8] = embed "../example/proposals.csv"
 
 fn with_example(scene: fn()) {
   scenarios.run(main, autostart: false, () => {
     write_file("strings.csv", example_strings)
     write_file("log.csv", example_log)
+    write_file("proposals.csv", example_proposals)
     scene()
   })
 }
@@ -105,6 +107,29 @@ test "order refuses a string that's unknown or ashore" with scenarios {
   with_example(() => {
     expect pots("order Z9") == stops(1, `"Z9" isn't in the file of strings`)
     expect pots("order d2") == stops(1, `the log says that "D2" isn't in the water`)
+  })
+}
+
+// Gully passes within two meters of A1, and over where D2 lay before it was hauled.
+test "check says which proposed lines cross nothing" with scenarios {
+  with_example(() => {
+    expect pots("check proposals.csv") == prints("""
+      5 proposed lines, with 4 clear of everything in the water.
+
+      Line    Result
+      North   clear
+      Gully   clear
+      Long    crosses A1 (Ann), C1 (Cara)
+      East    clear; would meet proposed Corner
+      Corner  clear; would meet proposed East
+      """)
+  })
+}
+
+test "check refuses two proposals with one name" with scenarios {
+  with_example(() => {
+    write_file("proposals.csv", "line,bends\nN,0 0;1 1\nn,2 2;3 3")
+    expect pots("check proposals.csv") == stops(1, `proposals.csv, line 3: "n" is listed twice`)
   })
 }
 

@@ -3,6 +3,7 @@ import printf
 import time
 import unicode
 import ./plans { Haul }
+import ./proposals { Proposal }
 import ./seabed { Laid, PotString }
 
 pub fn crossings(water: [Laid]) -> Text {
@@ -95,6 +96,23 @@ fn tie_rows(water: [Laid], hauls: [Haul]) -> List<List<Text>> {
   }
 
   rows
+}
+
+pub fn check(water: [Laid], proposed: [Proposal]) -> Text {
+  var rows = List<List<Text>>(), clear_count = 0
+  for position, proposal in proposed {
+    crossed =
+      proposals.strings_crossed(proposal, water).map(string => with_owner(water[string].string))
+    if crossed.is_empty() { clear_count += 1 }
+    var verdict: Text = if crossed.is_empty() { "clear" } else { "crosses {crossed.join(", ")}" }
+
+    rivals = proposals.rivals(proposed, position)
+    if not rivals.is_empty() { verdict += "; would meet proposed {rivals.join(", ")}" }
+    rows.push([proposal.name, verdict])
+  }
+
+  "{proposed.size.with_noun("proposed line", "proposed lines")}, with {clear_count.with_commas()} clear of everything in the water.\n"
+    + section("", ["Line", "Result"], rows)
 }
 
 fn names(water: [Laid], strings: [Size]) -> Text {
