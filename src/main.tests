@@ -27,14 +27,14 @@ test "crossings lists who is on top, and ties apart" with scenarios {
     expect pots("crossings") == prints("""
       7 strings in the water, with 4 crossing pairs.
 
-      On top     Underneath
-      B1 (Bo)    A1 (Ann)
-      C1 (Cara)  B1 (Bo)
-      C2 (Cara)  A1 (Ann)
+      On top     Underneath  Where
+      B1 (Bo)    A1 (Ann)    crosses at (100 0)
+      C1 (Cara)  B1 (Bo)     crosses at (100 217)
+      C2 (Cara)  A1 (Ann)    overlaps (250 0) to (350 0)
 
       UNCERTAIN: these have the same recorded time, so either may be on top.
-      String    String
-      A2 (Ann)  D1 (Dev)
+      String    String    Where
+      A2 (Ann)  D1 (Dev)  crosses at (200 500)
       """)
   })
 }

@@ -2,6 +2,7 @@
 import printf
 import time
 import unicode
+import ./places
 import ./plans { Haul }
 import ./proposals { Proposal }
 import ./seabed { Laid, PotString }
@@ -9,10 +10,9 @@ import ./seabed { Laid, PotString }
 pub fn crossings(water: [Laid]) -> Text {
   var certain = List<List<Text>>(), uncertain = List<List<Text>>()
   for crossing in seabed.crossings(water) {
-    row: List<Text> = [
-      with_owner(water[crossing.upper].string),
-      with_owner(water[crossing.lower].string),
-    ]
+    (upper, lower) = (water[crossing.upper].string, water[crossing.lower].string)
+    meetings = places.between(upper.line, lower.line).map(place => "{place}")
+    row: List<Text> = [with_owner(upper), with_owner(lower), meetings.join(", ")]
     match crossing.layer {
       :on_top => certain.push(row)
       :uncertain => uncertain.push(row)
@@ -21,8 +21,8 @@ pub fn crossings(water: [Laid]) -> Text {
 
   pairs = (certain.size + uncertain.size).with_noun("crossing pair", "crossing pairs")
   "{water.size.with_noun("string", "strings")} in the water, with {pairs}.\n"
-    + section("", ["On top", "Underneath"], certain)
-    + section(uncertain_title, ["String", "String"], uncertain)
+    + section("", ["On top", "Underneath", "Where"], certain)
+    + section(uncertain_title, ["String", "String", "Where"], uncertain)
 }
 
 pub fn order(water: [Laid], requested: Size) -> Text {
