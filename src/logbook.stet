@@ -59,3 +59,7 @@ pub fn current_sets(log: [Entry], string_count: Size) -> List<Entry> {
 
   sets
 }
+
+// A mistyped year would outrank every later entry for its string. The log's clock has no zone, so
+// it may honestly run ahead of `now`, but by less than a day.
+pub fn Entry.is_in_future(self, now: Moment) -> Bool { @time > now + 24h }

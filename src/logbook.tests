@@ -26,3 +26,7 @@ test "the order of the log's rows doesn't matter" (rows: List<(Few, Few, Event)>
   log = rows.map(((string, at, event)) => Entry { string, time: minute(at), event })
   expect current_sets(log, 3) == current_sets(log.reversed(), 3)
 }
+
+test "a log may run a day ahead of the computer's clock" {
+  expect not set(0, 1440).is_in_future(minute(0)) and set(0, 1441).is_in_future(minute(0))
+}

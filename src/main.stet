@@ -45,6 +45,13 @@ fn find_in_water(register: input.Register, water: [Laid], name: Str) -> Size {
 fn run(options: Options) {
   register = read_file(options.strings, text => input.read_strings(text))
   log = read_file(options.log, text => input.read_log(text, register.names))
+  now = Clock.now()
+  for entry in log {
+    if entry.is_in_future(now) {
+      io.print_error("pots: {report.future_warning(register.strings, entry)}")
+    }
+  }
+
   water = seabed.in_water(register.strings, log)
   output = match options.command {
     :crossings => report.crossings(water)

@@ -142,6 +142,16 @@ test "a name can't send codes to the terminal" with scenarios {
   })
 }
 
+test "an entry far in the future counts, with a warning" with scenarios {
+  with_example(() => {
+    write_file("log.csv", "time,string,event\n2207-01-03 07:00,A1,haul\n2027-01-04 07:00,A1,set")
+    expect pots("crossings") == CommandResult {
+      stdout: "0 strings in the water, with 0 crossing pairs.\n",
+      stderr: "pots: warning: the log has a haul of A1 in the future, at 2207-01-03 07:00\n",
+    }
+  })
+}
+
 test "with no entries in the log, the water is empty" with scenarios {
   with_example(() => {
     write_file("log.csv", "time,string,event\n")

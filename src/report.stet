@@ -2,6 +2,7 @@
 import printf
 import time
 import unicode
+import ./logbook { Entry }
 import ./places
 import ./plans { Haul }
 import ./proposals { Proposal }
@@ -113,6 +114,11 @@ pub fn check(water: [Laid], proposed: [Proposal]) -> Text {
 
   "{proposed.size.with_noun("proposed line", "proposed lines")}, with {clear_count.with_commas()} clear of everything in the water.\n"
     + section("", ["Line", "Result"], rows)
+}
+
+pub fn future_warning(strings: [PotString], entry: Entry) -> Text {
+  name = printf.replace_control_chars(strings[entry.string].name)
+  "warning: the log has a {entry.event.name} of {name} in the future, at {time_text(entry.time)}"
 }
 
 fn names(water: [Laid], strings: [Size]) -> Text {
