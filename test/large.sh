@@ -1,0 +1,41 @@
+#!/bin/sh
+# Runs each command of the built program, $PROGRAM, on far more gear than a cooperative has.
+set -eu
+
+# One chain across the grounds, in which each string of 11 bends lies on just the one before it.
+# Each was set and hauled ten times before it was set for good.
+count=${1:-5000}
+awk -v count="$count" 'BEGIN {
+  print "string,owner,phone,bends" > "strings.csv"
+  print "time,string,event" > "log.csv"
+  print "line,bends" > "proposals.csv"
+  for (i = 0; i < count; i++) {
+    bends = ""
+    for (k = 0; k < 10; k++) bends = bends (i * 100 + k * 10) " " (k % 2) ";"
+    printf "S%d,Owner %d,555,%s%d 0\n", i, i % 200, bends, i * 100 + 100 > "strings.csv"
+    for (day = 1; day <= 20; day++) {
+      printf "2019-01-%02d 06:00,S%d,%s\n", day, i, (day % 2 ? "set" : "haul") > "log.csv"
+    }
+    printf "2020-01-01 %02d:%02d:%02d,S%d,set\n", i / 3600, i / 60 % 60, i % 60, i > "log.csv"
+    printf "P%d,%d %d;%d 50\n", i, i * 100 + 50, 1 + i % 2, i * 100 + 50 > "proposals.csv"
+  }
+}'
+
+pots() { "$PROGRAM" -s strings.csv -l log.csv "$@" > out; }
+expect_lines() {
+  found=$(grep -c -- "$2" out || true)
+  [ "$found" = "$1" ] || { echo "expected $1 lines with '$2', but got $found"; exit 1; }
+}
+
+pots crossings
+expect_lines $((count - 1)) 'crosses at'
+
+pots order S0
+expect_lines $((count - 1)) 'lies on'
+expect_lines 1 "^1  *S$((count - 1)) "
+expect_lines 1 "^$count  *S0 .*requested"
+expect_lines 199 '^Owner '
+
+pots check proposals.csv
+expect_lines $((count / 2)) '  clear$'
+expect_lines $((count / 2)) '  crosses S'
