@@ -25,3 +25,16 @@ SPEC.md is silent on these. Each has the answer that is least likely to lift a n
 5. Crossing strings with the same recorded time are reported as uncertain, and never guessed.
 6. I'm told to call everyone else whose gear is on my list.
 7. A proposed line is called clear exactly when it crosses nothing in the water.
+
+## Other rules
+- Any mistake in a file stops the run, with its line. That includes a blank cell in a needed column,
+  a name that's listed twice, and a log entry for a string that isn't in the file of strings.
+- Names of strings and proposals, column names and events are matched whatever their case.
+- An owner is a name and a phone, as typed. If either differs, it's someone else, who gets a call.
+- A string with no set in the log is ashore. A haul with no set before it is accepted.
+- A time with no seconds is at the start of its minute, so 06:30:20 is later than 06:30.
+- An entry that's more than a day in the future still counts, with a warning on standard error.
+- A string that crosses itself isn't reported.
+- A crossing's place is rounded to the nearest meter, and an overlap is given leg by leg.
+- Proposals that meet each other say so, and each is still clear if it crosses nothing in the water.
+- A proposal is compared with everything in the water, even a string of the same name.
