@@ -42,6 +42,8 @@ fn pile_on(water: [Laid], requested: Size, counts_ties: Bool) -> List<Size> {
   while done < pile.size {
     invariant 0 <= done <= pile.size
       and is_found_so_far(water, requested, counts_ties, pile, is_in_pile)
+
+    // Whatever blocks one of the first `done` strings has been found.
     invariant every i in 0..done {
       every upper in 0..water.size {
         if blocks(water[upper], water[pile[i]], counts_ties) { is_in_pile[upper] }
@@ -53,15 +55,6 @@ fn pile_on(water: [Laid], requested: Size, counts_ties: Bool) -> List<Size> {
       invariant done < pile.size
         and pile[done] == lower
         and is_found_so_far(water, requested, counts_ties, pile, is_in_pile)
-      invariant every i in 0..done {
-        every other in 0..water.size {
-          if blocks(water[other], water[pile[i]], counts_ties) { is_in_pile[other] }
-        }
-      }
-
-      invariant every other in 0..upper {
-        if blocks(water[other], water[lower], counts_ties) { is_in_pile[other] }
-      }
 
       if is_in_pile[upper] { continue }
       how = layer(water[upper], water[lower]) else continue

@@ -29,7 +29,6 @@ pub fn current_sets(log: [Entry], string_count: Size) -> List<Entry> {
 
   var latest = List<Entry?>.filled(string_count, none)
   for at, entry in log {
-    invariant latest.size == string_count
     invariant every string, found in latest {
       if found is some(last) { last.string == string and log.has(last) }
     }
@@ -51,8 +50,6 @@ pub fn current_sets(log: [Entry], string_count: Size) -> List<Entry> {
     invariant every i in 0..string {
       if latest[i] is some(last) and last.event == :set { sets.has(last) }
     }
-
-    invariant every i in 1..sets.size { sets[i - 1].string < sets[i].string }
 
     if found is some(last) and last.event == :set { sets.push(last) }
   }

@@ -56,11 +56,6 @@ fn ties_of(water: [Laid], string: Size) -> List<Size> {
 
   var ties = List<Size>()
   for other, laid in water {
-    invariant every done: Size {
-      ties.has(done)
-        == (done < other and done != string and is_tied_with(water[string], water[done]))
-    }
-
     if other == string or laid.set_at != water[string].set_at { continue }
     if layer(water[string], laid) == :uncertain { ties.push(other) }
   }
@@ -104,13 +99,7 @@ pub fn owners_to_call(water: [Laid], hauls: [Haul], requested: Size) -> List<Own
   }
 
   var owners = List<Owner>()
-  for at, haul in hauls {
-    invariant every listed: Owner {
-      owners.has(listed)
-        == (listed != water[requested].string.owner
-          and hauls[..at].any(done => water[done.string].string.owner == listed))
-    }
-
+  for haul in hauls {
     owner = water[haul.string].string.owner
     if owner != water[requested].string.owner { owners.push_unique(owner) }
   }

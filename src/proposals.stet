@@ -13,10 +13,6 @@ pub fn strings_crossed(proposal: Proposal, water: [Laid]) -> List<Size> {
 
   var crossed = List<Size>()
   for string, laid in water {
-    invariant every done: Size {
-      crossed.has(done) == (done < string and lines_cross(proposal.line, water[done].string.line))
-    }
-
     if proposal.line.crosses(laid.string.line) { crossed.push(string) }
   }
 

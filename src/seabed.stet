@@ -67,10 +67,6 @@ pub fn crossings(water: [Laid]) -> List<Crossing> {
 
   var found = List<Crossing>()
   for upper in 0..water.size {
-    invariant every crossing: Crossing {
-      found.has(crossing) == (crossing.upper < upper and is_true_of(water, crossing))
-    }
-
     for lower in 0..water.size {
       invariant every crossing: Crossing {
         found.has(crossing)

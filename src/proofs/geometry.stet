@@ -56,6 +56,8 @@ proof fn end_on_leg(a: Leg, b: Leg) {
   }
 
   first = if a.from.x != a.to.x { (end.x - a.from.x).abs() } else { (end.y - a.from.y).abs() }
+
+  // The same share of the leg reaches the end along both axes.
   prove (a.to.x - a.from.x) * first == (end.x - a.from.x) * whole
   prove (a.to.y - a.from.y) * first == (end.y - a.from.y) * whole
   witness(a, b, Parts { first, second: if a.has(b.from) { 0 } else { whole }, whole })
@@ -68,19 +70,19 @@ proof fn parallel_legs(a: Leg, b: Leg, parts: Parts) {
 
   gap = Leg { from: a.from, to: b.from }
   prove cross(gap, b) * parts.whole == cross(a, b) * parts.first
-  prove cross(gap, a) * parts.whole == cross(a, b) * parts.second
   prove cross(gap, a) == 0 and cross(gap, b) == 0
-  prove cross(a, Leg { from: a.from, to: b.from }) == 0
   prove cross(a, Leg { from: a.from, to: b.to }) == 0
-  prove cross(b, Leg { from: b.from, to: a.from }) == 0
   prove cross(b, Leg { from: b.from, to: a.to }) == 0
   ranges_overlap(a.from.x, a.to.x, b.from.x, b.to.x, parts)
   ranges_overlap(a.from.y, a.to.y, b.from.y, b.to.y, parts)
+
+  // Their ranges of x overlap, so one has an end in the other's range.
   if a.from.x != a.to.x {
     x_decides(a, b.from)
     x_decides(a, b.to)
   }
 
+  // Likewise the other way around.
   if b.from.x != b.to.x {
     x_decides(b, a.from)
     x_decides(b, a.to)
@@ -91,15 +93,6 @@ proof fn parallel_legs(a: Leg, b: Leg, parts: Parts) {
 proof fn x_decides(leg: Leg, point: Point) {
   require leg.from.x != leg.to.x, cross(leg, Leg { from: leg.from, to: point }) == 0
   claim if is_between(point.x, leg.from.x, leg.to.x) { leg.has(point) }
-
-  if is_between(point.x, leg.from.x, leg.to.x) {
-    scaled_between(
-      point.y - leg.from.y,
-      leg.to.y - leg.from.y,
-      (point.x - leg.from.x).abs(),
-      (leg.to.x - leg.from.x).abs(),
-    )
-  }
 }
 
 // Legs that share a point overlap along each axis.
@@ -124,6 +117,7 @@ proof fn tests_are_exact(a: Leg, b: Leg) {
   } else if a.has(b.from) or a.has(b.to) {
     end_on_leg(a, b)
   } else if b.has(a.from) or b.has(a.to) {
+    // The mirror of the case above.
     end_on_leg(b, a)
   } else {
     prove every parts: Parts { not is_same_point(a, b, parts) } by {
