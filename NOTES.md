@@ -14,6 +14,9 @@ SPEC.md is silent on these. Each has the answer that is least likely to lift a n
   lies now. Whoever moves it changes that list.
 - **Who is asking for a hauling order?** The requested string's owner, who is therefore not on the
   list of people to call.
+- **What if a quoted cell runs over several lines?** Two ditto marks (`"`) in a column of notes make
+  one such cell, which hides the rows between them. So it's a mistake if it has at least as many
+  commas as a row needs, even in a column that's ignored. An honest note like that is refused too.
 
 ## Rules that must always hold
 1. I'm never told to haul a string before one that lies on top of it, and no such string is left

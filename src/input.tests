@@ -66,6 +66,41 @@ test "a mistake in the log is refused, with its line" {
   expect log_mistake("{when},A1,set") == "2: \"{when}\" isn't a time like 2027-01-05 06:30"
 }
 
+fn noted_log_mistake(text: Str) -> Text {
+  register = read_strings("{header}A1,Ann,1,0 0;1 1")
+  _ = read_log(text, register.names) catch e { return "{e.line}: {e.message}" }
+  "none"
+}
+
+test "ditto marks in an ignored column can't hide a row" {
+  column = each(0..=3)
+  rows_between = each(0..=2)
+  var text = ""
+  for at, note in ["note", "new", "\""] + List<Text>.filled(rows_between, "") + ["\""] {
+    var cells: List<Text> = if at == 0 {
+      ["time", "string", "event"]
+    } else {
+      ["2027-01-05 06:30", "A1", "set"]
+    }
+
+    cells.insert(column, note)
+    text += "{cells.join(",")}\n"
+  }
+
+  expect noted_log_mistake(text)
+    == "3: a quote runs past the end of this line, and may hide other rows"
+}
+
+test "a quote in the header can't hide a row" {
+  expect noted_log_mistake("time,string,event,\"\n2027-01-05 06:30,A1,set,\"\n")
+    == "1: a quote runs past the end of this line, and may hide other rows"
+}
+
+test "a note may have many commas, or several lines" {
+  note = each("fog, rain, wind, swell, ice", "fog, rain,\nthen sun")
+  expect noted_log_mistake("time,string,event,note\n2027-01-05 06:30,A1,set,\"{note}\"") == "none"
+}
+
 test "damaged files are read or refused, and never crash" (position: u8, damage: Text) {
   rows = "A1,Ann,555,0 0; 10 -10\n"
   at = Int(position) % rows.size

@@ -17,6 +17,7 @@ pub fn Row.mistake(self, message: Str) -> Mistake { Mistake { line: @line, messa
 pub fn read(text: Str, columns: [Str], handle: fn(Row) fails Mistake) {
   {
     var reader = csv.named_reader(text, ',')
+    refuse_hidden_rows(reader.names, line: 1)
     reader.rename_columns(name => name.trim().lower_ascii())
     for column in columns {
       if not reader.names.any(name => name == column) {
@@ -25,10 +26,22 @@ pub fn read(text: Str, columns: [Str], handle: fn(Row) fails Mistake) {
     }
 
     while reader.next() {
+      refuse_hidden_rows(reader.row, reader.line)
       if not reader.row.all(cell => cell.is_blank()) { handle(current_row(reader, columns)) }
     }
   } catch csv.ParseError(e) {
     fail Mistake { line: e.line, message: "{e.kind.message()}" }
+  }
+}
+
+// Two stray quotes in a column, such as ditto marks, are valid CSV for one cell that has swallowed
+// the rows between them. Such a cell always has a line break, and a whole row's commas.
+fn refuse_hidden_rows(cells: [Text], line: Int) {
+  if cells.any(cell => cell.has('\n') and cell.count(",") >= cells.size - 1) {
+    fail Mistake {
+      line,
+      message: "a quote runs past the end of this line, and may hide other rows",
+    }
   }
 }
 
