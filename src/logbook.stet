@@ -25,7 +25,9 @@ pub fn current_sets(log: [Entry], string_count: Size) -> List<Entry> {
     if is_current_set(log, entry) { result.has(entry) }
   }
 
-  claim every i in 1..result.size { result[i - 1].string < result[i].string }
+  claim every i in 0..result.size {
+    every j in 0..i { result[j].string < result[i].string }
+  }
 
   var latest = List<Entry?>.filled(string_count, none)
   for at, entry in log {

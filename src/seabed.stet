@@ -20,6 +20,11 @@ pub fn in_water(strings: [PotString], log: [Entry]) -> List<Laid> {
     if is_current_set(log, entry) { result.has(laid_by(strings, entry)) }
   }
 
+  // No string is in the water twice, however often it was set.
+  claim if strings.all_distinct(string => string.name) {
+    result.all_distinct(laid => laid.string.name)
+  }
+
   logbook.current_sets(log, strings.size)
     .map(entry => Laid { string: strings[entry.string], set_at: entry.time })
 }
@@ -61,9 +66,18 @@ spec fn is_true_of(water: [Laid], crossing: Crossing) -> Bool {
   }
 }
 
+spec fn is_same_pair(a: Crossing, b: Crossing) -> Bool {
+  (a.upper == b.upper and a.lower == b.lower) or (a.upper == b.lower and a.lower == b.upper)
+}
+
 // Lists each pair of strings that cross, once.
 pub fn crossings(water: [Laid]) -> List<Crossing> {
   claim every crossing: Crossing { result.has(crossing) == is_true_of(water, crossing) }
+
+  // No pair is listed twice, either way around or in both layers.
+  claim every i in 0..result.size {
+    every j in 0..i { not is_same_pair(result[j], result[i]) }
+  }
 
   var found = List<Crossing>()
   for upper in 0..water.size {
@@ -72,6 +86,10 @@ pub fn crossings(water: [Laid]) -> List<Crossing> {
         found.has(crossing)
           == ((crossing.upper < upper or (crossing.upper == upper and crossing.lower < lower))
             and is_true_of(water, crossing))
+      }
+
+      invariant every i in 0..found.size {
+        every j in 0..i { not is_same_pair(found[j], found[i]) }
       }
 
       if lower <= upper and water[lower].set_at == water[upper].set_at { continue }
@@ -97,4 +115,32 @@ pub proof fn every_crossing_is_listed(water: [Laid], one: Size, other: Size) {
     })
 
   lines.crossing_is_mutual(water[one].string.line, water[other].string.line)
+}
+
+// The harm of a stale log: gear that has come up is never in anyone's way.
+pub proof fn hauled_string_is_gone(strings: [PotString], log: [Entry], haul: Entry) {
+  require strings.all_distinct(string => string.name)
+  require every entry in log { entry.string < strings.size }
+  require log.has(haul), haul.event == :haul
+  require every entry in log {
+    if entry.string == haul.string and entry.event == :set { entry.time < haul.time }
+  }
+
+  claim every laid in in_water(strings, log) { laid.string.name != strings[haul.string].name }
+}
+
+// Whatever the log said of a string before, setting it again puts it on all that it crosses.
+pub proof fn reset_string_is_on_top(strings: [PotString], log: [Entry], reset: Entry) {
+  require every entry in log { entry.string < strings.size }
+  require log.has(reset), reset.event == :set
+  require every entry in log {
+    if entry.string == reset.string { entry.time <= reset.time } else { entry.time < reset.time }
+  }
+
+  claim in_water(strings, log).has(laid_by(strings, reset))
+  claim every other in in_water(strings, log) {
+    other == laid_by(strings, reset)
+      or lies_on(laid_by(strings, reset), other)
+        == lines_cross(strings[reset.string].line, other.string.line)
+  }
 }
