@@ -9,8 +9,8 @@ import ./proposals { Proposal }
 import ./seabed { Owner, PotString }
 import ./sheets { Row }
 
-// Finds a row's position by its name, whatever its case.
-pub type Names { positions: Map<Text, Size> }
+// The position of each row so far, by its name in lower case.
+type Names { positions: Map<Text, Size> }
 
 fn Names.add(edit self, row: Row, name: Str) {
   key = unicode.name_key(name)
@@ -18,29 +18,54 @@ fn Names.add(edit self, row: Row, name: Str) {
   @positions[key] = @positions.size
 }
 
-pub fn Names.find(self, name: Str) -> Size? { @positions.get(unicode.name_key(name)) }
-
-pub data Register { strings: List<PotString>, names: Names }
-
-pub fn read_strings(text: Str) -> Register {
-  var register = Register { strings: [], names: Names { positions: Map() } }
-  sheets.read(text, ["string", "owner", "phone", "bends"], row => {
-    name = row.cell("string")
-    register.names.add(row, name)
-    owner = Owner { name: row.cell("owner"), phone: row.cell("phone") }
-    register.strings.push(PotString { name, owner, line: read_line(row) })
-  })
-
-  register
+// Each string is found by its own name, and a name finds no other string.
+spec fn Names.is_index_of(self, strings: [PotString]) -> Bool {
+  @positions.size == strings.size
+    and (every at, string in strings { @positions.get(unicode.name_key(string.name)) == at })
+    and every key, at in @positions {
+      at < strings.size and unicode.name_key(strings[at].name) == key
+    }
 }
 
-pub fn read_log(text: Str, names: Names) -> List<Entry> {
+pub type Register { pub readonly strings: List<PotString>, names: Names }
+  claim @names.is_index_of(@strings)
+  claim @strings.all_distinct(string => string.name)
+
+// Returns the position of the string with this name, whatever its case.
+pub fn Register.find(self, name: Str) -> Size? {
+  claim if result is some(at) { at < @strings.size }
+  claim every at, string in @strings {
+    (result == at) == (unicode.name_key(string.name) == unicode.name_key(name))
+  }
+
+  @names.positions.get(unicode.name_key(name))
+}
+
+pub fn read_strings(text: Str) -> Register {
+  var strings = List<PotString>(), names = Names { positions: Map() }
+  sheets.read(text, ["string", "owner", "phone", "bends"], row => {
+    invariant names.is_index_of(strings)
+
+    name = row.cell("string")
+    names.add(row, name)
+    owner = Owner { name: row.cell("owner"), phone: row.cell("phone") }
+    strings.push(PotString { name, owner, line: read_line(row) })
+  })
+
+  Register { strings, names }
+}
+
+pub fn read_log(text: Str, register: Register) -> List<Entry> {
+  claim if succeeds {
+    every entry in result { entry.string < register.strings.size }
+  }
+
   var log = List<Entry>()
   sheets.read(text, ["time", "string", "event"], row => {
     (when, name, what) = (row.cell("time"), row.cell("string"), row.cell("event"))
     log.push(Entry {
       time: parse_time(when) else fail row.mistake("\"{when}\" isn't a time like 2027-01-05 06:30"),
-      string: names.find(name) else fail row.mistake("\"{name}\" isn't in the file of strings"),
+      string: register.find(name) else fail row.mistake("\"{name}\" isn't in the file of strings"),
       event: Event.from_name(what.lower_ascii())
         else fail row.mistake("\"{what}\" isn't set or haul"),
     })

@@ -9,7 +9,7 @@ fn strings_mistake(text: Str) -> Text {
 
 fn log_of(rows: Str) -> List<Entry> {
   register = read_strings("{header}A1,Ann,1,0 0;1 1\nØ2,Bo,2,0 0;1 1")
-  read_log("time,string,event\n{rows}", register.names)
+  read_log("time,string,event\n{rows}", register)
 }
 
 fn log_mistake(rows: Str) -> Text {
@@ -68,7 +68,7 @@ test "a mistake in the log is refused, with its line" {
 
 fn noted_log_mistake(text: Str) -> Text {
   register = read_strings("{header}A1,Ann,1,0 0;1 1")
-  _ = read_log(text, register.names) catch e { return "{e.line}: {e.message}" }
+  _ = read_log(text, register) catch e { return "{e.line}: {e.message}" }
   "none"
 }
 

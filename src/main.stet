@@ -2,6 +2,7 @@
 import cli
 import io
 import system
+import unicode
 import ./input
 import ./report
 import ./seabed { Laid }
@@ -34,9 +35,19 @@ fn read_file<T: Owned>(file: cli.File, parse: fn(Str) -> T fails Mistake) -> T {
   }
 }
 
+spec fn is_named(laid: Laid, name: Str) -> Bool {
+  unicode.name_key(laid.string.name) == unicode.name_key(name)
+}
+
 fn find_in_water(register: input.Register, water: [Laid], name: Str) -> Size {
+  proved require every laid in water { register.strings.has(laid.string) }
+
+  // The order is for the string that was asked for, and is refused only if that isn't in the water.
+  claim succeeds == any laid in water { is_named(laid, name) }
+  claim if succeeds { result < water.size and is_named(water[result], name) }
+
   position =
-    register.names.find(name) else fail Failure.refused("\"{name}\" isn't in the file of strings")
+    register.find(name) else fail Failure.refused("\"{name}\" isn't in the file of strings")
   listed_name = register.strings[position].name
   water.find_where(laid => laid.string.name == listed_name)
     else fail Failure.refused("the log says that \"{listed_name}\" isn't in the water")
@@ -44,7 +55,7 @@ fn find_in_water(register: input.Register, water: [Laid], name: Str) -> Size {
 
 fn run(options: Options) {
   register = read_file(options.strings, text => input.read_strings(text))
-  log = read_file(options.log, text => input.read_log(text, register.names))
+  log = read_file(options.log, text => input.read_log(text, register))
   now = Clock.now()
   for entry in log {
     if entry.is_in_future(now) {

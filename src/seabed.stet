@@ -10,6 +10,7 @@ pub data Laid { string: PotString, set_at: Moment }
 
 pub fn in_water(strings: [PotString], log: [Entry]) -> List<Laid> {
   require every entry in log { entry.string < strings.size }
+  proved require strings.all_distinct(string => string.name)
   claim every laid in result {
     any entry in log {
       is_current_set(log, entry) and laid == laid_by(strings, entry)
@@ -21,9 +22,7 @@ pub fn in_water(strings: [PotString], log: [Entry]) -> List<Laid> {
   }
 
   // No string is in the water twice, however often it was set.
-  claim if strings.all_distinct(string => string.name) {
-    result.all_distinct(laid => laid.string.name)
-  }
+  claim result.all_distinct(laid => laid.string.name)
 
   logbook.current_sets(log, strings.size)
     .map(entry => Laid { string: strings[entry.string], set_at: entry.time })
@@ -131,6 +130,7 @@ pub proof fn hauled_string_is_gone(strings: [PotString], log: [Entry], haul: Ent
 
 // Whatever the log said of a string before, setting it again puts it on all that it crosses.
 pub proof fn reset_string_is_on_top(strings: [PotString], log: [Entry], reset: Entry) {
+  require strings.all_distinct(string => string.name)
   require every entry in log { entry.string < strings.size }
   require log.has(reset), reset.event == :set
   require every entry in log {
