@@ -23,7 +23,23 @@ spec fn is_needed(water: [Laid], requested: Size, counts_ties: Bool, string: Siz
   }
 }
 
-spec fn has_no_repeats(pile: [Size]) -> Bool {
+// Whether this string was asked for, or blocks another in the pile.
+spec fn has_reason(
+  water: [Laid],
+  requested: Size,
+  counts_ties: Bool,
+  pile: [Size],
+  string: Size,
+) -> Bool {
+  string == requested or any lower in pile {
+    string < water.size
+      and lower < water.size
+      and lower != string
+      and blocks(water[string], water[lower], counts_ties)
+  }
+}
+
+pub spec fn has_no_repeats(pile: [Size]) -> Bool {
   every i in 0..pile.size {
     every j in 0..i { pile[j] != pile[i] }
   }
@@ -36,6 +52,7 @@ fn pile_on(water: [Laid], requested: Size, counts_ties: Bool) -> List<Size> {
   claim is_complete(water, requested, counts_ties, result)
   claim every string in result { is_needed(water, requested, counts_ties, string) }
   claim every string in result { water[string].set_at >= water[requested].set_at }
+  claim every string in result { has_reason(water, requested, counts_ties, result, string) }
 
   var pile: List<Size> = [requested], is_in_pile = List.filled(water.size, false), done = 0
   is_in_pile[requested] = true
@@ -87,6 +104,7 @@ spec fn is_found_so_far(
       string < water.size
         and water[string].set_at >= water[requested].set_at
         and is_needed(water, requested, counts_ties, string)
+        and has_reason(water, requested, counts_ties, pile, string)
     }
 }
 
@@ -96,6 +114,7 @@ pub fn order(water: [Laid], requested: Size) -> List<Size> {
   claim result.last() == requested and has_no_repeats(result)
   claim is_complete(water, requested, true, result)
   claim every string in result { is_needed(water, requested, true, string) }
+  claim every string in result { has_reason(water, requested, true, result, string) }
   claim every i in 0..result.size {
     every j in 0..i { water[result[j]].set_at >= water[result[i]].set_at }
   }

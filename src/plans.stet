@@ -1,5 +1,5 @@
 // A hauling order as a skipper gets it: numbered steps, the reason for each, and whom to call.
-import ./hauling
+import ./hauling { has_no_repeats }
 import ./seabed { Laid, Owner, is_tied_with, layer, lies_on }
 
 // One string to haul. `lies_on` and `tied_with` are other strings of the same plan.
@@ -32,6 +32,31 @@ pub fn plan(water: [Laid], requested: Size) -> List<Haul> {
     }
   }
 
+  // Steps count up from 1 with no gaps, and the next begins just where the recorded time changes.
+  claim result.size > 0 and result[0].step == 1
+  claim every i in 1..result.size {
+    result[i].step - result[i - 1].step
+      == if water[result[i].string].set_at == water[result[i - 1].string].set_at { 0 } else { 1 }
+  }
+
+  // Each string names exactly those of the plan that it lies on.
+  claim every haul in result {
+    every other: Size {
+      haul.lies_on.has(other)
+        == (hauling.order(water, requested).has(other)
+          and lies_on(water[haul.string], water[other]))
+    }
+  }
+
+  // No reason is given twice, and no string is on the list without one.
+  claim every haul in result {
+    has_no_repeats(haul.lies_on) and has_no_repeats(haul.tied_with)
+  }
+
+  claim every haul in result {
+    haul.string == requested or haul.lies_on.size > 0 or haul.tied_with.size > 0
+  }
+
   order = hauling.order(water, requested)
   sure = Set.of(hauling.surely_needed(water, requested))
   steps = step_numbers(order.map(string => water[string].set_at))
@@ -41,10 +66,21 @@ pub fn plan(water: [Laid], requested: Size) -> List<Haul> {
       string,
       step: steps[i],
       is_sure: sure.has(string),
-      lies_on: order.filter(other => layer(water[string], water[other]) == :on_top),
+      lies_on: strings_under(water, string, order),
       tied_with: ties_of(water, string),
     }
   })
+}
+
+fn strings_under(water: [Laid], string: Size, order: [Size]) -> List<Size> {
+  proved require string < water.size, every other in order { other < water.size }
+  claim every other: Size {
+    result.has(other) == (order.has(other) and lies_on(water[string], water[other]))
+  }
+
+  claim if has_no_repeats(order) { has_no_repeats(result) }
+
+  order.filter(other => layer(water[string], water[other]) == :on_top)
 }
 
 fn ties_of(water: [Laid], string: Size) -> List<Size> {
@@ -53,6 +89,8 @@ fn ties_of(water: [Laid], string: Size) -> List<Size> {
     result.has(other)
       == (other < water.size and other != string and is_tied_with(water[string], water[other]))
   }
+
+  claim has_no_repeats(result)
 
   var ties = List<Size>()
   for other, laid in water {
@@ -72,6 +110,11 @@ fn step_numbers(times: [Moment]) -> List<Int> {
   claim result.size == times.size
   claim every i in 0..times.size {
     every j in 0..times.size { (result[i] < result[j]) == (times[i] > times[j]) }
+  }
+
+  claim if times.size > 0 { result[0] == 1 }
+  claim every i in 1..times.size {
+    result[i] - result[i - 1] == if times[i] == times[i - 1] { 0 } else { 1 }
   }
 
   var steps = List<Int>()
