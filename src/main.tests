@@ -103,6 +103,40 @@ test "order counts what's sure apart from what depends on a tie" with scenarios 
   })
 }
 
+test "owners who share a name or a phone each get a call, even the asker's namesake"
+    with scenarios {
+  with_example(() => {
+    write_file(
+      "strings.csv",
+      """
+        string,owner,phone,bends
+        A1,Ann,555-0101,0 0; 100 0
+        A2,Ann,555-0199,10 -5; 10 5
+        B1,Bo,555-0102,20 -5; 20 5
+        B2,Bo,555-0188,30 -5; 30 5
+        B3,Bo,555-0102,40 -5; 40 5
+        C1,Cara,555-0101,50 -5; 50 5
+        A3,Ann,555-0101,60 -5; 60 5
+        """,
+    )
+
+    var log = "time,string,event\n"
+    for hour, name in ["A1", "A2", "B1", "B2", "B3", "C1", "A3"] {
+      log += "2027-01-03 0{hour}:00,{name},set\n"
+    }
+
+    write_file("log.csv", log)
+    expect pots("order A1").stdout.cut_text("requested\n\n").1 == """
+      Call  Phone     About
+      Cara  555-0101  C1
+      Bo    555-0102  B3, B1
+      Bo    555-0188  B2
+      Ann   555-0199  A2
+
+      """
+  })
+}
+
 test "order refuses a string that's unknown or ashore" with scenarios {
   with_example(() => {
     expect pots("order Z9") == stops(1, `"Z9" isn't in the file of strings`)

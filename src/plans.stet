@@ -141,6 +141,8 @@ pub fn owners_to_call(water: [Laid], hauls: [Haul], requested: Size) -> List<Own
         and hauls.any(haul => water[haul.string].string.owner == owner))
   }
 
+  claim result.all_distinct(owner => owner)
+
   var owners = List<Owner>()
   for haul in hauls {
     owner = water[haul.string].string.owner
@@ -148,4 +150,17 @@ pub fn owners_to_call(water: [Laid], hauls: [Haul], requested: Size) -> List<Own
   }
 
   owners
+}
+
+// Returns the strings to name in a call to this owner: theirs that are in the plan, in its order.
+pub fn strings_of(owner: Owner, water: [Laid], hauls: [Haul]) -> List<Size> {
+  require every haul in hauls { haul.string < water.size }
+  claim every string: Size {
+    result.has(string)
+      == (hauls.any(haul => haul.string == string) and water[string].string.owner == owner)
+  }
+
+  claim if has_no_repeats(hauls.map(haul => haul.string)) { has_no_repeats(result) }
+
+  hauls.map(haul => haul.string).filter(string => water[string].string.owner == owner)
 }

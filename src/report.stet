@@ -28,11 +28,7 @@ pub fn crossings(water: [Laid]) -> Text {
 
 pub fn order(water: [Laid], requested: Size) -> Text {
   hauls = plans.plan(water, requested)
-  calls = plans.owners_to_call(water, hauls, requested).map(owner => {
-    theirs = hauls.map(haul => haul.string).filter(string => water[string].string.owner == owner)
-    row: List<Text> = [owner.name, owner.phone, names(water, theirs)]
-    row
-  })
+  calls = call_rows(water, hauls, requested)
 
   summary(water[requested].string, hauls)
     + section(
@@ -81,6 +77,22 @@ fn step_row(water: [Laid], haul: Haul, requested: Size) -> List<Text> {
     time_text(laid.set_at),
     if haul.is_sure { why } else { "maybe: {why}" },
   ]
+}
+
+fn call_rows(water: [Laid], hauls: [Haul], requested: Size) -> List<List<Text>> {
+  require requested < water.size, every haul in hauls { haul.string < water.size }
+
+  // Each person gets one row, with their own phone and their own strings.
+  spec owners = plans.owners_to_call(water, hauls, requested)
+  claim result.size == owners.size
+  claim every i, owner in owners {
+    result[i] == [owner.name, owner.phone, names(water, plans.strings_of(owner, water, hauls))]
+  }
+
+  plans.owners_to_call(water, hauls, requested).map(owner => {
+    row: List<Text> = [owner.name, owner.phone, names(water, plans.strings_of(owner, water, hauls))]
+    row
+  })
 }
 
 fn tie_rows(water: [Laid], hauls: [Haul]) -> List<List<Text>> {
