@@ -5,7 +5,7 @@ import unicode
 import ./logbook { Entry }
 import ./places
 import ./plans { Haul }
-import ./proposals { Proposal }
+import ./proposals { Proposal, is_clear }
 import ./seabed { Laid, PotString }
 
 pub fn crossings(water: [Laid]) -> Text {
@@ -112,20 +112,49 @@ fn tie_rows(water: [Laid], hauls: [Haul]) -> List<List<Text>> {
 }
 
 pub fn check(water: [Laid], proposed: [Proposal]) -> Text {
+  // The first line counts the proposals, and those that cross nothing.
+  spec clear = proposed.count(proposal => is_clear(proposal, water))
+  claim result.starts_with(check_summary(proposed.size, clear))
+
+  // Each proposal has a row, which says "clear" just if it crosses nothing.
+  claim before section(_, _, table_rows) {
+    table_rows.size == proposed.size
+      and every i, row in table_rows { gives_verdict(row, proposed[i], water) }
+  }
+
   var rows = List<List<Text>>(), clear_count = 0
   for position, proposal in proposed {
+    invariant clear_count == proposed[..position].count(done => is_clear(done, water))
+    invariant rows.size == position
+      and every i, row in rows { gives_verdict(row, proposed[i], water) }
+
     crossed =
       proposals.strings_crossed(proposal, water).map(string => with_owner(water[string].string))
     if crossed.is_empty() { clear_count += 1 }
-    var verdict: Text = if crossed.is_empty() { "clear" } else { "crosses {crossed.join(", ")}" }
-
-    rivals = proposals.rivals(proposed, position)
-    if not rivals.is_empty() { verdict += "; would meet proposed {rivals.join(", ")}" }
-    rows.push([proposal.name, verdict])
+    rivals = proposals.rivals(proposed, position).map(rival => proposed[rival].name)
+    rows.push([proposal.name, verdict(crossed, rivals)])
   }
 
-  "{proposed.size.with_noun("proposed line", "proposed lines")}, with {clear_count.with_commas()} clear of everything in the water.\n"
-    + section("", ["Line", "Result"], rows)
+  check_summary(proposed.size, clear_count) + section("", ["Line", "Result"], rows)
+}
+
+spec fn gives_verdict(row: [Text], proposal: Proposal, water: [Laid]) -> Bool {
+  row.size == 2
+    and row[0] == proposal.name
+    and row[1].starts_with("clear") == is_clear(proposal, water)
+}
+
+fn verdict(crossed: [Text], rivals: [Text]) -> Text {
+  claim result.starts_with("clear") == crossed.is_empty()
+
+  var text: Text = if crossed.is_empty() { "clear" } else { "crosses {crossed.join(", ")}" }
+  if not rivals.is_empty() { text += "; would meet proposed {rivals.join(", ")}" }
+  text
+}
+
+fn check_summary(line_count: Int, clear_count: Int) -> Text {
+  lines = line_count.with_noun("proposed line", "proposed lines")
+  "{lines}, with {clear_count.with_commas()} clear of everything in the water.\n"
 }
 
 pub fn future_warning(strings: [PotString], entry: Entry) -> Text {
