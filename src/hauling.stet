@@ -7,6 +7,12 @@ spec fn blocks(upper: Laid, lower: Laid, counts_ties: Bool) -> Bool {
   lies_on(upper, lower) or (counts_ties and is_tied_with(upper, lower))
 }
 
+// Whether no other string lies on this one, or is tied with it.
+pub spec fn is_free(water: [Laid], string: Size) -> Bool {
+  string < water.size
+    and every other, laid in water { other == string or not blocks(laid, water[string], true) }
+}
+
 // Whether `pile` has the requested string, and everything that blocks any of its strings.
 spec fn is_complete(water: [Laid], requested: Size, counts_ties: Bool, pile: [Size]) -> Bool {
   pile.has(requested) and every lower in pile {
@@ -119,6 +125,8 @@ pub fn order(water: [Laid], requested: Size) -> List<Size> {
     every j in 0..i { water[result[j]].set_at >= water[result[i]].set_at }
   }
 
+  claim is_free(water, requested) == every string in result { string == requested }
+
   // The harm: nothing is hauled while a string that lies on it is still down.
   claim every i, lower in result {
     every upper in 0..water.size {
@@ -127,6 +135,7 @@ pub fn order(water: [Laid], requested: Size) -> List<Size> {
   }
 
   pile = pile_on(water, requested, counts_ties: true)
+  prove if is_free(water, requested) { is_complete(water, requested, true, [requested]) }
   var strings = copy pile[1..]
   strings.sort_with((one, other) => water[one].set_at > water[other].set_at)
   strings.push(requested)

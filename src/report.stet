@@ -2,6 +2,7 @@
 import printf
 import time
 import unicode
+import ./hauling
 import ./logbook { Entry }
 import ./places
 import ./plans { Haul }
@@ -9,8 +10,13 @@ import ./proposals { Proposal, is_clear }
 import ./seabed { Laid, PotString }
 
 pub fn crossings(water: [Laid]) -> Text {
+  // The first line counts the strings in the water, and the pairs that cross, tied or not.
+  claim result.starts_with(crossings_summary(water.size, seabed.crossings(water).size))
+
   var certain = List<List<Text>>(), uncertain = List<List<Text>>()
-  for crossing in seabed.crossings(water) {
+  for at, crossing in seabed.crossings(water) {
+    invariant certain.size + uncertain.size == at
+
     (upper, lower) = (water[crossing.upper].string, water[crossing.lower].string)
     meetings = places.between(upper.line, lower.line).map(place => "{place}")
     row: List<Text> = [with_owner(upper), with_owner(lower), meetings.join(", ")]
@@ -20,17 +26,39 @@ pub fn crossings(water: [Laid]) -> Text {
     }
   }
 
-  pairs = (certain.size + uncertain.size).with_noun("crossing pair", "crossing pairs")
-  "{water.size.with_noun("string", "strings")} in the water, with {pairs}.\n"
+  crossings_summary(water.size, certain.size + uncertain.size)
     + section("", ["On top", "Underneath", "Where"], certain)
     + section(uncertain_title, ["String", "String", "Where"], uncertain)
 }
 
+fn crossings_summary(string_count: Int, pair_count: Int) -> Text {
+  pairs = pair_count.with_noun("crossing pair", "crossing pairs")
+  "{string_count.with_noun("string", "strings")} in the water, with {pairs}.\n"
+}
+
 pub fn order(water: [Laid], requested: Size) -> Text {
+  require requested < water.size
+
+  // The first line counts the other strings that must come up, and those that depend on a tie.
+  spec listed = hauling.order(water, requested)
+  spec needed = hauling.surely_needed(water, requested)
+  claim result.starts_with(
+    order_summary(
+      water[requested].string,
+      listed.count(string => string != requested and needed.has(string)),
+      listed.count(string => not needed.has(string)),
+    )
+  )
+
+  // The harm: a string is called free while another lies on it, or may.
+  claim result.starts_with("Nothing lies on") == hauling.is_free(water, requested)
+
   hauls = plans.plan(water, requested)
+  sure = hauls.count(haul => haul.string != requested and haul.is_sure)
+  unsure = hauls.count(haul => not haul.is_sure)
   calls = call_rows(water, hauls, requested)
 
-  summary(water[requested].string, hauls)
+  order_summary(water[requested].string, sure, unsure)
     + section(
       "",
       ["Step", "String", "Set", "Why"],
@@ -48,10 +76,11 @@ pub fn order(water: [Laid], requested: Size) -> Text {
     }
 }
 
-fn summary(requested: PotString, hauls: [Haul]) -> Text {
+fn order_summary(requested: PotString, sure: Int, unsure: Int) -> Text {
+  claim result.starts_with("Nothing lies on") == (sure == 0 and unsure == 0)
+  claim result.size >= "Nothing lies on".size
+
   name = printf.replace_control_chars(with_owner(requested))
-  sure = hauls.count(haul => haul.is_sure) - 1
-  unsure = hauls.count(haul => not haul.is_sure)
   must = "{sure.with_noun("string", "strings")} must come up before {name}"
   match (sure, unsure) {
     (0, 0) => "Nothing lies on {name}.\n"
