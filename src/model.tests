@@ -1,17 +1,53 @@
 // Compares what the commands print with a slow model of SPEC.md, which calls none of their code.
-// The grounds are small and the times are few, so that touches, overlaps and ties are common.
+// The grounds are small and each has few times, so that touches, overlaps and ties are common.
+import random
 import server/scenarios { run_command, write_file }
 import ./main as command
 
 type Meter = Int where -3 <= it <= 3
 type Spot = (Meter, Meter)
-type Hour = Int where 0 <= it <= 3
-type Member = ann | bo | cy
+
+// In order, and as a report prints them. Neighbors differ in each part of a date or a time, and a
+// later one often has smaller numbers in the parts after that.
+const times: List<Text> = [
+  "1969-12-31 23:59:59",
+  "1970-01-01 00:00",
+  "1999-12-31 23:59",
+  "1999-12-31 23:59:59",
+  "1999-12-31 23:59:59.999",
+  "2000-01-01 00:00",
+  "2000-01-01 00:00:00.001",
+  "2000-01-01 00:00:20",
+  "2000-01-01 00:01",
+  "2000-01-01 09:59",
+  "2000-01-01 21:59",
+  "2000-01-02 09:59",
+  "2000-01-31 09:00",
+  "2000-02-29 08:00",
+  "2000-03-01 07:00",
+  "2000-04-01 07:00",
+  "2001-04-01 07:00",
+]
+
+// One log uses four times in a row, starting at its era.
+type Era = Int where 0 <= it <= 13
+type Tick = Int where 0 <= it <= 3
+
+// They aren't in alphabetical order, and one is the start of another.
+const names: List<Text> = ["S10", "S1", "Z", "A2", "Ø", "M"]
+
+table Member | called: Str | phone: Str {
+  ann        | "Ann"       | "555-1"
+  bo         | "Bo"        | "555-2"
+  other_ann  | "Ann"       | "555-3"
+  bos_crew   | "Cy"        | "555-2"
+}
 
 data Rope { start: Spot, bend: Spot, end: Spot }
-data Gear { owner: Member, rope: Rope, sets: (Hour, Hour?), haul: Hour? }
+data Gear { owner: Member, rope: Rope, sets: (Tick, Tick?), haul: Tick? }
 
-const string_count = 6
+// The seed shuffles the log, and chooses how each of its times is written.
+data Grounds { gear: [Gear; 6], era: Era, seed: u8 }
 
 fn side(a: Spot, b: Spot, c: Spot) -> Int {
   ((b.0 - a.0) * (c.1 - a.1) - (b.1 - a.1) * (c.0 - a.0)).sign()
@@ -35,18 +71,18 @@ fn ropes_meet(one: Rope, other: Rope) -> Bool {
   )
 }
 
-// Lives through the day, an hour at a time.
-fn down_since(gear: Gear) -> Hour? {
-  var since: Hour? = none
-  for hour in 0..=3 {
-    if gear.haul == hour { since = none }
-    if gear.sets.0 == hour or gear.sets.1 == hour { since = hour }
+// Lives through the log, a tick at a time.
+fn down_since(gear: Gear) -> Tick? {
+  var since: Tick? = none
+  for tick in 0..=3 {
+    if gear.haul == tick { since = none }
+    if gear.sets.0 == tick or gear.sets.1 == tick { since = tick }
   }
 
   since
 }
 
-// How many hours after `lower` was set `upper` was, if both are down and they meet.
+// How many ticks after `lower` was set `upper` was, if both are down and they meet.
 fn lead(upper: Gear, lower: Gear) -> Int? {
   if not ropes_meet(upper.rope, lower.rope) { return none }
   (try down_since(upper)) - (try down_since(lower))
@@ -56,7 +92,7 @@ fn in_the_way(all: [Gear], requested: Size, least_lead: Int) -> Set<Size> {
   var found = Set<Size>.of([requested])
   for _ in all {
     for upper, gear in all {
-      if found.any(lower => lead(gear, all[lower]) is some(hours) and hours >= least_lead) {
+      if found.any(lower => lead(gear, all[lower]) is some(ticks) and ticks >= least_lead) {
         found.add(upper)
       }
     }
@@ -69,97 +105,189 @@ fn bends(rope: Rope) -> Text {
   [rope.start, rope.bend, rope.end].map(((x, y)) => "{x} {y}").join(";")
 }
 
-fn label(all: [Gear], string: Size) -> Text { "S{string} ({all[string].owner.name})" }
+fn label(all: [Gear], string: Size) -> Text { "{names[string]} ({all[string].owner.called})" }
 
-// Runs a command, and returns the cells of each line that it prints.
-fn run(all: [Gear], arguments: Str, proposal: Rope? = none) -> List<List<Text>> {
-  var strings = "string,owner,phone,bends\n", log = "time,string,event\n"
-  for i, gear in all {
-    strings += "S{i},{gear.owner.name},tel,{bends(gear.rope)}\n"
+fn listed(strings: [Size]) -> Text { strings.map(string => names[string]).join(", ") }
+
+fn counted(count: Int, noun: Str) -> Text {
+  if count == 1 { "1 {noun}" } else { "{count} {noun}s" }
+}
+
+fn strings_file(grounds: Grounds) -> Text {
+  var rows = List<Text>()
+  for i, gear in grounds.gear {
+    rows.push("{names[i]},{gear.owner.called},{gear.owner.phone},{bends(gear.rope)}\n")
+  }
+
+  // This one would cross most of the others, but it's never set.
+  rows.insert(grounds.seed % 7, "Spare,Di,555-4,-3 -3;3 3;3 -3;-3 3\n")
+  "string,owner,phone,bends\n{rows.join("")}"
+}
+
+fn log_file(grounds: Grounds) -> Text {
+  var rows = List<Text>(), rng = random.new(grounds.seed)
+  for i, gear in grounds.gear {
     for (when, event) in [(gear.sets.1, "set"), (gear.haul, "haul"), (some(gear.sets.0), "set")] {
-      if when is some(hour) { log += "2000-01-01 0{hour}:00,S{i},{event}\n" }
+      tick = when else continue
+      var time = times[grounds.era + tick]
+      if time.count(":") == 1 and rng.below(2) == 0 { time += ":00" }
+      if rng.below(2) == 0 { time = time.replace(" ", "T") }
+      rows.push("{time},{names[i]},{event}\n")
     }
   }
 
-  var output = ""
-  scenarios.run(command.main, autostart: false, () => {
-    write_file("strings", strings)
-    write_file("log", log)
-    if proposal is some(rope) { write_file("new", "line,bends\nN,{bends(rope)}") }
-    output = run_command("-s strings -l log {arguments}").stdout
-  })
+  rng.shuffle(edit rows)
+  "time,string,event\n{rows.join("")}"
+}
 
-  output.lines().map(
+fn on_grounds(grounds: Grounds, scene: fn()) {
+  scenarios.run(command.main, autostart: false, () => {
+    write_file("strings", strings_file(grounds))
+    write_file("log", log_file(grounds))
+    scene()
+  })
+}
+
+type Rows = List<List<Text>>
+
+// Runs a command, and returns the cells of each line that it prints.
+fn run(arguments: Str) -> Rows {
+  outcome = run_command("-s strings -l log {arguments}")
+  expect outcome.exit_code == 0 and outcome.stderr == ""
+  outcome.stdout.lines().map(
     line => line.split_text("  ").filter(cell => not cell.is_blank()).map(cell => "{cell.trim()}")
   )
 }
 
-test "crossings matches the model" (all: [Gear; string_count]) with scenarios {
-  var on_top = List<(Text, Text)>(), tied = List<(Text, Text)>()
+fn table_of(heading: Rows, rows: Rows) -> Rows {
+  if rows.is_empty() { [] } else { [[]] + heading + rows }
+}
+
+const uncertain: Text = "UNCERTAIN: these have the same recorded time, so either may be on top."
+
+test "crossings matches the model" (grounds: Grounds) with scenarios {
+  all = grounds.gear
+  var on_top: Rows = [], tied: Rows = []
   for i, upper in all {
     for j, lower in all {
-      hours = lead(upper, lower) else continue
-      if hours > 0 { on_top.push((label(all, i), label(all, j))) }
-      if hours == 0 and i < j { tied.push((label(all, i), label(all, j))) }
+      ticks = lead(upper, lower) else continue
+      if ticks > 0 { on_top.push([label(all, i), label(all, j)]) }
+      if ticks == 0 and i < j { tied.push([label(all, i), label(all, j)]) }
     }
   }
 
-  lines = run(all, "crossings")
-  ties_start =
-    lines.find_where(cells => cells.any(cell => cell.starts_with("UNCERTAIN"))) else lines.size
-  expect pairs(lines[..ties_start]) == on_top and pairs(lines[ties_start..]) == tied
+  strings = counted(all.count(gear => down_since(gear) is not none), "string")
+  pairs = counted(on_top.size + tied.size, "crossing pair")
+  on_grounds(grounds, () => {
+    expect run("crossings").map(cells => copy cells.first_items(2))
+      == [["{strings} in the water, with {pairs}."]]
+        + table_of([["On top", "Underneath"]], on_top)
+        + table_of([[uncertain], ["String", "String"]], tied)
+  })
 }
 
-fn pairs(lines: [List<Text>]) -> List<(Text, Text)> {
-  lines.filter(cells => cells.size == 3 and cells[2] != "Where").map(cells => (cells[0], cells[1]))
+test "the order for each string matches the model" (grounds: Grounds) with scenarios {
+  all = grounds.gear
+  on_grounds(
+    grounds,
+    () => for requested, name in names {
+      if down_since(all[requested]) is none {
+        refusal = run_command("-s strings -l log order {name}")
+        expect refusal.exit_code == 1 and refusal.stdout == ""
+        continue
+      }
+
+      // Within a step the order is the program's choice, so it's read from the report and checked.
+      lines = run("order {name.lower_ascii()}")
+      order: List<Size> =
+        lines.filter(cells => cells.size == 4).filter_map(cells => names.find(cells[1].cut(' ').0))
+      expect order.sorted() == in_the_way(all, requested, least_lead: 0).keys().sorted()
+      expect order.last() == requested
+      for at, lower in order {
+        expect not order[at..].any(
+          upper => lead(all[upper], all[lower]) is some(ticks) and ticks > 0
+        )
+      }
+
+      expect lines == order_report(grounds, requested, order)
+    },
+  )
 }
 
-test "order matches the model" (all: [Gear; string_count]) with scenarios {
-  lines = run(all, "order S0")
-  if down_since(all[0]) is none {
-    expect lines.is_empty()
-    return
+fn order_report(grounds: Grounds, requested: Size, order: [Size]) -> Rows {
+  all = grounds.gear
+  sure = in_the_way(all, requested, least_lead: 1)
+  ticks = Set.of(order.filter_map(string => down_since(all[string])))
+  var steps: Rows = [], ties: Rows = []
+  for string in order {
+    since = down_since(all[string]) else panic("it's in the water")
+    step = "{ticks.count(tick => tick >= since)}"
+    under = order.filter(other => lead(all[string], all[other]) is some(gap) and gap > 0)
+    tied = order.sorted().filter(other => other != string and lead(all[string], all[other]) == 0)
+
+    var reasons = List<Text>()
+    if string == requested { reasons.push("requested") }
+    if under.size > 0 { reasons.push("lies on {listed(under)}") }
+    if tied.size > 0 { reasons.push("UNCERTAIN with {listed(tied)}") }
+    why = "{if sure.has(string) { "" } else { "maybe: " }}{reasons.join("; ")}"
+    steps.push([step, label(all, string), times[grounds.era + since], why])
+    for other in tied {
+      if string < other { ties.push([step, label(all, string), label(all, other)]) }
+    }
   }
 
-  needed = in_the_way(all, 0, least_lead: 0)
-  sure = in_the_way(all, 0, least_lead: 1)
-  steps = lines.filter(cells => cells.size == 4 and cells[0] != "Step")
-  expect steps.size == needed.size and steps[steps.size - 1][1] == label(all, 0)
+  var calls: Rows = []
+  for owner in Set.of(order.map(string => all[string].owner)) {
+    theirs = order.filter(string => all[string].owner == owner)
+    if owner != all[requested].owner { calls.push([owner.called, owner.phone, listed(theirs)]) }
+  }
 
-  row_of = Map.of(steps, cells => (cells[1], cells))
-  for upper in needed {
-    row = row_of.get(label(all, upper)) else panic("S{upper} is missing")
-    expect row[3].starts_with("maybe") == not sure.has(upper)
-    expect row[3].contains("UNCERTAIN")
-      == needed.any(other => other != upper and lead(all[upper], all[other]) == 0)
-    for lower in needed {
-      hours = lead(all[upper], all[lower]) else continue
-      other_row = row_of.get(label(all, lower)) else panic("S{lower} is missing")
-      expect (row[0] < other_row[0]) == (hours > 0)
-      expect row[3].contains("S{lower}") == (lower != upper and hours >= 0)
-      if hours > 0 {
-        expect steps.find(row) is some(first)
-          and steps.find(other_row) is some(second)
-          and first < second
+  settle: Text = "Settle it between the owners before either is lifted."
+  nobody: Rows = [[], ["Nobody to call."]]
+  [[first_line(label(all, requested), must: sure.size - 1, may: order.size - sure.size)]]
+    + table_of([["Step", "String", "Set", "Why"]], steps)
+    + table_of([[uncertain], [settle], ["Step", "String", "String"]], ties)
+    + if calls.is_empty() { nobody } else { table_of([["Call", "Phone", "About"]], calls) }
+}
+
+fn first_line(name: Str, must: Int, may: Int) -> Text {
+  if must + may == 0 { return "Nothing lies on {name}." }
+  if must == 0 {
+    return "{counted(may, "string")} may have to come up before {name}."
+  }
+
+  more: Text = if may > 0 { ", and {may} more may have to" } else { "" }
+  "{counted(must, "string")} must come up before {name}{more}."
+}
+
+type Proposed = List<Rope> where it.size <= 6
+
+// The proposals have the same names as the strings, which mustn't matter.
+test "check matches the model" (grounds: Grounds, proposed: Proposed) with scenarios {
+  var file = "line,bends\n", rows: Rows = [], clear = 0
+  for at, rope in proposed {
+    file += "{names[at]},{bends(rope)}\n"
+    var crossed = List<Text>(), met = List<Size>()
+    for i, gear in grounds.gear {
+      if down_since(gear) is not none and ropes_meet(gear.rope, rope) {
+        crossed.push(label(grounds.gear, i))
       }
     }
-  }
 
-  called = lines.filter(cells => cells.get(1) == "tel").map(cells => cells[0])
-  expect called.sorted()
-    == Member.all
-      .filter(member => member != all[0].owner and needed.any(i => all[i].owner == member))
-      .map(member => "{member.name}")
-}
-
-test "check matches the model" (all: [Gear; string_count], proposal: Rope) with scenarios {
-  var crossed = List<Text>()
-  for i, gear in all {
-    if down_since(gear) is not none and ropes_meet(gear.rope, proposal) {
-      crossed.push(label(all, i))
+    for i, other in proposed {
+      if i != at and ropes_meet(other, rope) { met.push(i) }
     }
+
+    if crossed.is_empty() { clear += 1 }
+    var verdict: Text = if crossed.is_empty() { "clear" } else { "crosses {crossed.join(", ")}" }
+    if met.size > 0 { verdict += "; would meet proposed {listed(met)}" }
+    rows.push([names[at], verdict])
   }
 
-  verdict: Text = if crossed.is_empty() { "clear" } else { "crosses {crossed.join(", ")}" }
-  expect run(all, "check new", proposal)[3] == ["N", verdict]
+  summary =
+    "{counted(proposed.size, "proposed line")}, with {clear} clear of everything in the water."
+  on_grounds(grounds, () => {
+    write_file("new", file)
+    expect run("check new") == [[summary]] + table_of([["Line", "Result"]], rows)
+  })
 }
