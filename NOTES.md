@@ -38,6 +38,7 @@ SPEC.md is silent on these. Each has the answer that is least likely to lift a n
 - A time with no seconds is at the start of its minute, so 06:30:20 is later than 06:30.
 - An entry that's more than a day in the future still counts, with a warning on standard error.
 - A string that crosses itself isn't reported.
-- A crossing's place is rounded to the nearest meter, and an overlap is given leg by leg.
+- A crossing's place is rounded to the nearest meter, and an overlap is given leg by leg. Crossings
+  that round to the same meter are given once, and one that rounds onto an overlap is left out.
 - Proposals that meet each other say so, and each is still clear if it crosses nothing in the water.
 - A proposal is compared with everything in the water, even a string of the same name.

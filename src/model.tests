@@ -2,6 +2,7 @@
 // The grounds are small and each has few times, so that touches, overlaps and ties are common.
 import random
 import server/scenarios { run_command, write_file }
+import ./chart { expect_places, legs_meet }
 import ./main as command
 
 type Meter = Int where -3 <= it <= 3
@@ -49,22 +50,6 @@ data Gear { owner: Member, rope: Rope, sets: (Tick, Tick?), haul: Tick? }
 // The seed shuffles the log, and chooses how each of its times is written.
 data Grounds { gear: [Gear; 6], era: Era, seed: u8 }
 
-fn side(a: Spot, b: Spot, c: Spot) -> Int {
-  ((b.0 - a.0) * (c.1 - a.1) - (b.1 - a.1) * (c.0 - a.0)).sign()
-}
-
-fn is_on(a: Spot, b: Spot, c: Spot) -> Bool {
-  side(a, b, c) == 0 and (a.0 - c.0) * (b.0 - c.0) + (a.1 - c.1) * (b.1 - c.1) <= 0
-}
-
-fn legs_meet(a: Spot, b: Spot, c: Spot, d: Spot) -> Bool {
-  (side(a, b, c) * side(a, b, d) < 0 and side(c, d, a) * side(c, d, b) < 0)
-    or is_on(a, b, c)
-    or is_on(a, b, d)
-    or is_on(c, d, a)
-    or is_on(c, d, b)
-}
-
 fn ropes_meet(one: Rope, other: Rope) -> Bool {
   [one.start, one.end].any(
     a => [other.start, other.end].any(c => legs_meet(a, one.bend, c, other.bend))
@@ -101,11 +86,13 @@ fn in_the_way(all: [Gear], requested: Size, least_lead: Int) -> Set<Size> {
   found
 }
 
-fn bends(rope: Rope) -> Text {
-  [rope.start, rope.bend, rope.end].map(((x, y)) => "{x} {y}").join(";")
-}
+fn spots(rope: Rope) -> List<chart.Spot> { [rope.start, rope.bend, rope.end] }
+
+fn bends(rope: Rope) -> Text { spots(rope).map(((x, y)) => "{x} {y}").join(";") }
 
 fn label(all: [Gear], string: Size) -> Text { "{names[string]} ({all[string].owner.called})" }
+
+fn string_in(label_cell: Str) -> Size? { names.find(label_cell.cut(' ').0) }
 
 fn listed(strings: [Size]) -> Text { strings.map(string => names[string]).join(", ") }
 
@@ -179,7 +166,13 @@ test "crossings matches the model" (grounds: Grounds) with scenarios {
   strings = counted(all.count(gear => down_since(gear) is not none), "string")
   pairs = counted(on_top.size + tied.size, "crossing pair")
   on_grounds(grounds, () => {
-    expect run("crossings").map(cells => copy cells.first_items(2))
+    lines = run("crossings")
+    for cells in lines.filter(cells => cells.size == 3 and cells[2] != "Where") {
+      (some(one), some(other)) = (string_in(cells[0]), string_in(cells[1])) else panic("{cells}")
+      expect_places(cells[2], spots(all[one].rope), spots(all[other].rope))
+    }
+
+    expect lines.map(cells => copy cells.first_items(2))
       == [["{strings} in the water, with {pairs}."]]
         + table_of([["On top", "Underneath"]], on_top)
         + table_of([[uncertain], ["String", "String"]], tied)
@@ -200,7 +193,7 @@ test "the order for each string matches the model" (grounds: Grounds) with scena
       // Within a step the order is the program's choice, so it's read from the report and checked.
       lines = run("order {name.lower_ascii()}")
       order: List<Size> =
-        lines.filter(cells => cells.size == 4).filter_map(cells => names.find(cells[1].cut(' ').0))
+        lines.filter(cells => cells.size == 4).filter_map(cells => string_in(cells[1]))
       expect order.sorted() == in_the_way(all, requested, least_lead: 0).keys().sorted()
       expect order.last() == requested
       for at, lower in order {

@@ -1,3 +1,5 @@
+import random
+import ./chart { Spot, expect_places }
 import ./lines { Bends }
 import ./samples { line }
 
@@ -29,4 +31,33 @@ test "the largest coordinates don't overflow" {
 
 test "lines have a place in common exactly when they cross" (a: Bends, b: Bends) {
   expect between(Line(a), Line(b)).is_empty() == not Line(a).crosses(Line(b))
+}
+
+fn draw(edit rng: random.Rng, reach: Int, center: Int) -> List<Spot> {
+  List.filled_by(2 + rng.below(5), _ => {
+    (center + rng.below(2 * reach + 1) - reach, rng.below(2 * reach + 1) - reach - center)
+  })
+}
+
+// Small grounds make touches, overlaps and halves common, and large ones make awkward fractions.
+test "the printed places are where drawn lines meet, to the nearest meter" (seed: u64) {
+  far = geometry.max_coordinate
+  var rng = random.new(seed)
+  for (reach, center) in [(2, 0), (5, 0), (5, far - 5), (1000, 0), (far, 0)] {
+    one = draw(edit rng, reach, center)
+    other = draw(edit rng, reach, center)
+    expect_places(described(one, other), one, other)
+  }
+}
+
+test "the printed places are right for any bends" (a: Bends, b: Bends) {
+  (one, other) =
+    (a.map(bend => (Int(bend.x), Int(bend.y))), b.map(bend => (Int(bend.x), Int(bend.y))))
+  expect_places(described(one, other), one, other)
+}
+
+test "crossings that round to the same meter, or onto an overlap, are given once" {
+  expect described([(0, 0), (10, 0)], [(4, 9), (5, -1), (6, 9)]) == "crosses at (5 0)"
+  expect described([(0, 0), (10, 0)], [(0, 0), (5, 0), (5, -1), (6, 9)])
+    == "overlaps (0 0) to (5 0)"
 }
