@@ -147,3 +147,10 @@ pub proof fn sharing_is_mutual(a: Leg, b: Leg) {
     witness(a, b, parts)
   }
 }
+
+// `has` is true of exactly the points on a leg.
+pub proof fn has_is_exact(leg: Leg, point: Point) {
+  claim leg.has(point) == share_a_point(leg, Leg { from: point, to: point })
+
+  tests_are_exact(leg, Leg { from: point, to: point })
+}
