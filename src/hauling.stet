@@ -54,6 +54,7 @@ pub spec fn has_no_repeats(pile: [Size]) -> Bool {
 // Returns the requested string, then what blocks it, then what blocks those, and so on.
 fn pile_on(water: [Laid], requested: Size, counts_ties: Bool) -> List<Size> {
   require requested < water.size
+  claim terminates
   claim result.size > 0 and result[0] == requested and has_no_repeats(result)
   claim is_complete(water, requested, counts_ties, result)
   claim every string in result { is_needed(water, requested, counts_ties, string) }
@@ -66,6 +67,8 @@ fn pile_on(water: [Laid], requested: Size, counts_ties: Bool) -> List<Size> {
     invariant 0 <= done <= pile.size
       and is_found_so_far(water, requested, counts_ties, pile, is_in_pile)
 
+    decreases water.size - done
+
     // Whatever blocks one of the first `done` strings has been found.
     invariant every i in 0..done {
       every upper in 0..water.size {
@@ -73,6 +76,7 @@ fn pile_on(water: [Laid], requested: Size, counts_ties: Bool) -> List<Size> {
       }
     }
 
+    proof pigeonhole_in_range(pile, string => string, 0, water.size)
     lower = pile[done]
     for upper in 0..water.size {
       invariant done < pile.size
@@ -117,6 +121,8 @@ spec fn is_found_so_far(
 // Returns the strings to haul, ending with the requested one.
 pub fn order(water: [Laid], requested: Size) -> List<Size> {
   require requested < water.size
+  claim terminates
+  claim never panics
   claim result.last() == requested and has_no_repeats(result)
   claim is_complete(water, requested, true, result)
   claim every string in result { is_needed(water, requested, true, string) }
@@ -145,6 +151,8 @@ pub fn order(water: [Laid], requested: Size) -> List<Size> {
 // Returns those of the order's strings that have to come up however the ties turn out.
 pub fn surely_needed(water: [Laid], requested: Size) -> List<Size> {
   require requested < water.size
+  claim terminates
+  claim never panics
   claim is_complete(water, requested, false, result)
   claim every string in result { is_needed(water, requested, false, string) }
 

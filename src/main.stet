@@ -1,4 +1,6 @@
 // The command line: reads the files, and prints a report or says what's wrong.
+must only panic explicitly
+
 import cli
 import io
 import system

@@ -1,7 +1,7 @@
 // Where two lines meet, for people to read. Nothing is decided from these, so they may be rounded.
 part proofs/places
 
-import ./geometry { Leg, Parts, Point, cross, is_same_point, share_a_point }
+import ./geometry { Coordinate, Leg, Parts, Point, cross, is_same_point, share_a_point }
 import ./lines { Line, lines_cross }
 
 // A point is rounded to the nearest meter. An overlap's ends are bends, so they're exact.
@@ -96,6 +96,7 @@ fn meeting_place(a: Leg, b: Leg) -> Place {
   proved require share_a_point(a, b)
   claim result.is_true_of(a, b)
 
+  prove a.meets(b)
   whole = cross(a, b)
   if whole != 0 {
     share = cross(Leg { from: a.from, to: b.from }, b)
@@ -121,9 +122,12 @@ fn meeting_place(a: Leg, b: Leg) -> Place {
 }
 
 // Rounds the position, and not the distance along the leg, so every leg through a point agrees.
-fn part_way(from: Int, to: Int, share: Int, whole: Int) -> Int {
+fn part_way(from: Coordinate, to: Coordinate, share: Int, whole: Int) -> Coordinate {
+  proved require whole != 0, min(0, whole) <= share <= max(0, whole)
   claim is_nearest(result, from, to, share, whole)
 
   scaled = i128(from) * whole + i128(to - from) * share
-  Int(scaled.div_round(whole, :half_even) else panic("the legs aren't parallel"))
+  meter = scaled.div_round(whole, :half_even) else panic("the legs aren't parallel")
+  proof nearest_is_between(meter, from, to, share, whole)
+  Int(meter)
 }

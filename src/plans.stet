@@ -11,8 +11,16 @@ pub data Haul {
   tied_with: List<Size>,
 }
 
+// Whether every string that it names is in the water.
+pub spec fn Haul.is_about(self, water: [Laid]) -> Bool {
+  @string < water.size
+    and (every other in @lies_on { other < water.size })
+    and every other in @tied_with { other < water.size }
+}
+
 pub fn plan(water: [Laid], requested: Size) -> List<Haul> {
   require requested < water.size
+  claim every haul in result { haul.is_about(water) }
   claim result.map(haul => haul.string) == hauling.order(water, requested)
   claim every haul in result {
     haul.is_sure == hauling.surely_needed(water, requested).has(haul.string)

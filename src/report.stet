@@ -91,6 +91,8 @@ fn order_summary(requested: PotString, sure: Int, unsure: Int) -> Text {
 }
 
 fn step_row(water: [Laid], haul: Haul, requested: Size) -> List<Text> {
+  proved require haul.is_about(water)
+
   var reasons = List<Text>()
   if haul.string == requested { reasons.push("requested") }
   if not haul.lies_on.is_empty() { reasons.push("lies on {names(water, haul.lies_on)}") }
@@ -125,6 +127,8 @@ fn call_rows(water: [Laid], hauls: [Haul], requested: Size) -> List<List<Text>> 
 }
 
 fn tie_rows(water: [Laid], hauls: [Haul]) -> List<List<Text>> {
+  proved require every haul in hauls { haul.is_about(water) }
+
   var rows = List<List<Text>>()
   for haul in hauls {
     for other in haul.tied_with {
@@ -187,11 +191,15 @@ fn check_summary(line_count: Int, clear_count: Int) -> Text {
 }
 
 pub fn future_warning(strings: [PotString], entry: Entry) -> Text {
+  require entry.string < strings.size
+
   name = printf.replace_control_chars(strings[entry.string].name)
   "warning: the log has a {entry.event.name} of {name} in the future, at {time_text(entry.time)}"
 }
 
 fn names(water: [Laid], strings: [Size]) -> Text {
+  proved require every string in strings { string < water.size }
+
   strings.map(string => water[string].string.name).join(", ")
 }
 

@@ -9,7 +9,7 @@ pub data PotString { name: Text, owner: Owner, line: Line }
 pub data Laid { string: PotString, set_at: Moment }
 
 pub fn in_water(strings: [PotString], log: [Entry]) -> List<Laid> {
-  require every entry in log { entry.string < strings.size }
+  proved require every entry in log { entry.string < strings.size }
   proved require strings.all_distinct(string => string.name)
   claim every laid in result {
     any entry in log {

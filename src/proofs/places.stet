@@ -37,3 +37,10 @@ proof fn witness(a: Leg, b: Leg, at: Point, parts: Parts) {
   require is_nearest(at.y, a.from.y, a.to.y, parts.first, parts.whole)
   claim meet_near(a, b, at)
 }
+
+// Rounding never takes a point past either end of its leg.
+proof fn nearest_is_between(meter: Int, from: Int, to: Int, share: Int, whole: Int) {
+  require whole != 0, min(0, whole) <= share <= max(0, whole)
+  require is_nearest(meter, from, to, share, whole)
+  claim min(from, to) <= meter <= max(from, to)
+}
