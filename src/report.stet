@@ -58,6 +58,11 @@ pub fn order(water: [Laid], requested: Size) -> Text {
   unsure = hauls.count(haul => not haul.is_sure)
   calls = call_rows(water, hauls, requested)
 
+  // These steps aren't needed, but they make the proof several times as quick.
+  prove sure == listed.count(string => string != requested and needed.has(string))
+  prove unsure == listed.count(string => not needed.has(string))
+  prove (sure == 0 and unsure == 0) == hauling.is_free(water, requested)
+
   order_summary(water[requested].string, sure, unsure)
     + section(
       "",
