@@ -1,3 +1,5 @@
+import random
+import time
 import ./samples { line, minute }
 
 const header = "string,owner,phone,bends\n"
@@ -25,9 +27,78 @@ test "strings are read as a spreadsheet saves them" {
   expect string.line.legs == line([(0, 0), (5, -7), (9, 9)]).legs
 }
 
+fn bends_cell(bends: Bends) -> Text { bends.map(bend => "{bend.x} {bend.y}").join("; ") }
+
 test "any bends read back as they were written" (bends: Bends) {
-  cell = bends.map(bend => "{bend.x} {bend.y}").join("; ")
+  cell = bends_cell(bends)
   expect read_strings("{header}A,B,C,{cell}").strings[0].line.legs == Line(bends).legs
+}
+
+// Writes the rows, of which the first is the header, as a spreadsheet or a person might: with the
+// columns in any order, a column of notes, empty rows, and spaces or quotes around the cells.
+fn untidy_file(rows: [List<Text>], seed: u64) -> Text {
+  var rng = random.new(seed), text = ""
+  var columns = List<Int>.filled_by(rows[0].size + 1, i => i)
+  rng.shuffle(edit columns)
+  for at, row in rows {
+    note: Text = if at == 0 or rng.below(2) == 0 { "note" } else { "" }
+    var cells = List<Text>()
+    for column in columns {
+      padding = ["", " ", "\t", "\u{a0}"][rng.below(if at == 0 { 3 } else { 4 })]
+      cell = "{padding}{row.get(column) else note}{padding}"
+      is_quoted = cell.has(',') or cell.has('"') or rng.below(2) == 0
+      cells.push(if is_quoted { "\"{cell.replace("\"", "\"\"")}\"" } else { cell })
+    }
+
+    ending = ["\n", "\r\n"][rng.below(2)]
+    text += cells.join(",") + ending
+    if rng.below(3) == 0 { text += ",".repeat(row.size * rng.below(2)) + ending }
+  }
+
+  text
+}
+
+table Member | called: Str                               | phone: Str {
+  short      | "Bo"                                      | "16"
+  long       | "Åse Ødegård-Haugland, F/V \"Havørn II\"" | "+47 555 01 234, or VHF 16 after 06:00"
+}
+
+test "every string of an untidy file is read, whole" (gear: List<(Member, Bends)>, seed: u64) {
+  var rows: List<List<Text>> = [["string", "owner", "phone", "bends"]], written = List<PotString>()
+  for at, (member, bends) in gear {
+    name = "Outer ledge, no. {at}"
+    rows.push([name, member.called, member.phone, bends_cell(bends)])
+    owner = Owner { name: member.called, phone: member.phone }
+    written.push(PotString { name, owner, line: Line(bends) })
+  }
+
+  expect read_strings(untidy_file(rows, seed)).strings == written
+}
+
+test "every proposal of an untidy file is read, whole" (paths: List<Bends>, seed: u64) {
+  var rows: List<List<Text>> = [["line", "bends"]], written = List<Proposal>()
+  for at, bends in paths {
+    rows.push(["Outer ledge, no. {at}", bends_cell(bends)])
+    written.push(Proposal { name: "Outer ledge, no. {at}", line: Line(bends) })
+  }
+
+  expect read_proposals(untidy_file(rows, seed)) == written
+}
+
+test "every entry of an untidy log is read, to the second" (
+  entries: List<(Bool, u32, Event)>,
+  seed: u64,
+) {
+  register = read_strings("{header}A1,Ann,1,0 0;1 1\nA10,Bo,2,0 0;1 1")
+  var rows: List<List<Text>> = [["time", "string", "event"]], written = List<Entry>()
+  for (is_first, seconds, event) in entries {
+    moment = Moment.epoch() + 1s * Int(seconds)
+    name: Text = if is_first { "A1" } else { "A10" }
+    rows.push(["{time.date(moment)} {time.time_of_day(moment)}", name, event.name])
+    written.push(Entry { string: if is_first { 0 } else { 1 }, time: moment, event })
+  }
+
+  expect read_log(untidy_file(rows, seed), register) == written
 }
 
 test "a mistake in the strings is refused, with its line" {
