@@ -30,5 +30,11 @@ expect_text err 'no column named time'
 expect_exit 2 "$PROGRAM" crossings -s missing -l log.csv
 expect_text err 'no such file or folder'
 
+# A report that couldn't be written mustn't look like a finished one.
+if [ -c /dev/full ]; then
+  expect_exit 3 sh -c '"$PROGRAM" order A1 -s strings.csv -l log.csv > /dev/full'
+  expect_text err 'the output is incomplete'
+fi
+
 expect_exit 0 "$PROGRAM" --help
 expect_text out usage
