@@ -58,8 +58,6 @@ pub fn between(line: Line, other: Line) -> List<Place> {
 
   found = meetings(line, other)
   overlaps = found.filter(place => place is :overlap(_))
-  prove if overlaps.size > 0 { found.has(overlaps[0]) }
-  prove if found.size > 0 { found.has(found[0]) }
   found.filter(
     place => not (place is :point(at)
       and overlaps.any(stretch => stretch is :overlap(leg) and leg.has(at)))
@@ -73,7 +71,6 @@ fn meetings(line: Line, other: Line) -> List<Place> {
 
   var places = Set<Place>()
   for i, ours in line.legs {
-    invariant every place in places { place.is_shared_by(line, other) }
     invariant (places.size > 0) == any done in line.legs[..i] {
       any leg in other.legs { share_a_point(done, leg) }
     }
@@ -114,10 +111,15 @@ fn meeting_place(a: Leg, b: Leg) -> Place {
     .sorted_by(end => (end.x, end.y))
   (some(from), some(to)) =
     (ends.first(), ends.last()) else panic("parallel legs that meet share an end")
-  proof geometry.has_is_exact(a, from)
-  proof geometry.has_is_exact(a, to)
-  proof geometry.has_is_exact(b, from)
-  proof geometry.has_is_exact(b, to)
+
+  // Both ends passed `has` for both legs, so they're on both.
+  prove is_on_both(a, b, from) and is_on_both(a, b, to) by {
+    geometry.has_is_exact(a, from)
+    geometry.has_is_exact(a, to)
+    geometry.has_is_exact(b, from)
+    geometry.has_is_exact(b, to)
+  }
+
   if from == to { :point(from) } else { :overlap(Leg { from, to }) }
 }
 

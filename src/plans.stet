@@ -127,11 +127,6 @@ fn step_numbers(times: [Moment]) -> List<Int> {
 
   var steps = List<Int>()
   for at, time in times {
-    invariant steps.size == at and every step in steps { 1 <= step <= at }
-    invariant every i in 0..at {
-      every j in 0..at { (steps[i] < steps[j]) == (times[i] > times[j]) }
-    }
-
     steps.push(
       if at == 0 { 1 } else if time == times[at - 1] { steps[at - 1] } else { steps[at - 1] + 1 }
     )

@@ -53,5 +53,4 @@ pub proof fn both_rivals_are_told(proposals: [Proposal], one: Size, other: Size)
   claim rivals(proposals, one).has(other) == rivals(proposals, other).has(one)
 
   lines.crossing_is_mutual(proposals[one].line, proposals[other].line)
-  lines.crossing_is_mutual(proposals[other].line, proposals[one].line)
 }

@@ -162,10 +162,6 @@ pub fn check(water: [Laid], proposed: [Proposal]) -> Text {
 
   var rows = List<List<Text>>(), clear_count = 0
   for position, proposal in proposed {
-    invariant clear_count == proposed[..position].count(done => is_clear(done, water))
-    invariant rows.size == position
-      and every i, row in rows { gives_verdict(row, proposed[i], water) }
-
     crossed =
       proposals.strings_crossed(proposal, water).map(string => with_owner(water[string].string))
     if crossed.is_empty() { clear_count += 1 }

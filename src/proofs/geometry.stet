@@ -68,11 +68,12 @@ proof fn parallel_legs(a: Leg, b: Leg, parts: Parts) {
   require cross(a, b) == 0, is_same_point(a, b, parts)
   claim a.has(b.from) or a.has(b.to) or b.has(a.from) or b.has(a.to)
 
-  gap = Leg { from: a.from, to: b.from }
-  prove cross(gap, b) * parts.whole == cross(a, b) * parts.first
-  prove cross(gap, a) == 0 and cross(gap, b) == 0
-  prove cross(a, Leg { from: a.from, to: b.to }) == 0
-  prove cross(b, Leg { from: b.from, to: a.to }) == 0
+  // Each leg's ends are in line with the other leg.
+  prove cross(a, Leg { from: a.from, to: b.from }) == 0
+    and cross(a, Leg { from: a.from, to: b.to }) == 0
+    and cross(b, Leg { from: b.from, to: a.from }) == 0
+    and cross(b, Leg { from: b.from, to: a.to }) == 0
+
   ranges_overlap(a.from.x, a.to.x, b.from.x, b.to.x, parts)
   ranges_overlap(a.from.y, a.to.y, b.from.y, b.to.y, parts)
 
