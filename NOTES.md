@@ -35,7 +35,8 @@ SPEC.md is silent on these. Each has the answer that is least likely to lift a n
 - Names of strings and proposals, column names and events are matched whatever their case.
 - An owner is a name and a phone, as typed. If either differs, it's someone else, who gets a call.
 - A string with no set in the log is ashore. A haul with no set before it is accepted.
-- A time with no seconds is at the start of its minute, so 06:30:20 is later than 06:30.
+- A time with no seconds is at the start of its minute, so 06:30:20 is later than 06:30. A
+  fraction of a second counts to the millisecond, and any more digits are dropped.
 - An entry that's more than a day in the future still counts, with a warning on standard error.
 - A string that crosses itself isn't reported.
 - A crossing's place is rounded to the nearest meter, and an overlap is given leg by leg. Crossings

@@ -31,7 +31,8 @@ have to settle it. A string marked `maybe` is in the way only if such a tie turn
 `order A2` shows both.
 
 It exits with 0 for a report, even an uncertain one, 1 for a mistake in a file or a string that isn't
-in the water, 2 for a wrong option or a file that can't be read, and 3 if output was lost.
+in the water, 2 for a wrong option or a file that can't be read, and 3 if output was lost (141 if a
+pipe was closed).
 
 ## The files
 Each is CSV in UTF-8, with a header. Columns may come in any order, and others are ignored.
@@ -49,26 +50,60 @@ Each is CSV in UTF-8, with a header. Columns may come in any order, and others a
   in the fall.
 
 ## What's proved
-These hold for every input, from the values that were read to the lists that the reports are made of.
+These hold for every input, starting from the values that were read.
 
+**The water**
 - Two lines count as crossing exactly when they share a point, so a near miss never does.
-- A string is in the water exactly when it has a set with nothing logged for it later, and it lies
-  by that set's time. So a reset string is on top of every string it crosses that was set earlier.
-- Every pair that crosses is listed, and no other, with the later string on top, or as uncertain if
-  their times are equal.
-- A hauling order ends with the requested string, and has each string after all that lie on it. It
-  has everything that lies on or is tied with any of its strings, nothing more, and nothing twice.
-- A string has an earlier step than any that it lies on. Tied strings share a step, and each names
-  the other. `maybe` is for just the strings that are there only because of a tie.
-- The people to call are exactly the owners of those strings, apart from the requested one's owner.
-- A proposed line is given exactly the strings in the water that it would cross.
+- No two strings have the same name, and a name finds its own string and no other.
+- A string is in the water exactly when it has a set with nothing logged for it later. It's there
+  only once, and lies by that set's time. So a string that was hauled after its last set is gone, and
+  one that has just been reset is on top of every string it crosses.
+
+**Crossings**
+- Every pair that crosses is listed once, and no other, with the later string on top, or as uncertain
+  if their times are equal. The first line counts those pairs, and the strings in the water.
+- Lines that cross get at least one place, and none twice. A point is on both lines, to the nearest
+  meter east and north, and an overlap's ends are exactly on both.
+
+**A hauling order**
+- A name is refused only if no string in the water has it. Otherwise an order is always found.
+- It ends with the requested string, and has each string after all that lie on it. It has everything
+  that lies on or is tied with any of its strings, nothing more, and nothing twice.
+- Steps count from 1 with no gaps, one for each recorded time. A string has an earlier step than any
+  that it lies on, and tied strings share a step.
+- Each string names, once each, exactly the strings of the order that it lies on and those that it's
+  tied with. Each but the requested one names at least one. `maybe` is for just the strings that are
+  there only because of a tie.
+- The first line counts the strings that must come up, and those that may have to. It says "Nothing
+  lies on" exactly when no string lies on the requested one or is tied with it.
+- The people to call are exactly the owners of the order's strings, apart from the requested one's
+  owner. Each gets one row, with their phone and exactly their own strings of the order.
+
+**Proposals**
+- A proposed line is given exactly the strings in the water that it would cross, and the other
+  proposals that it would meet, once each. If two meet, each names the other.
+- Its result begins with "clear" exactly when it crosses nothing in the water. The first line counts
+  those lines, and all of the proposals.
+
+## Where the proofs stop
+They start after a file's text has become names, bends and times. They end at the lists that a report
+is made of, or at the few words and counts named above. They take Stet's libraries as correct,
+including the one that decides whether two names differ only in case.
+
+No index or sum in the program's own code can fail. Four things are checked at run time instead, and
+would stop the run: two about legs that meet, in src/places.stet, and two that a column exists, in
+src/sheets.stet.
 
 ## What's only tested
-Reading the files, finding a string by its name and printing the reports are tested, by examples and
-by comparing each command's output with a separate model on generated grounds. The model also checks
-the "lies on" reasons. Where strings meet, which proposals meet each other and the warning about
-future dates are tested by examples. Indexes and arithmetic that aren't proved safe are checked at
-run time.
+- **Reading the files,** by examples, and by writing generated rows untidily and reading them back.
+- **Putting a report together and printing it,** which includes its wording, where each count goes in
+  the first line, and turning lists into names. Each command's output is compared, line by line, with
+  a separate model on generated grounds. Those have times that differ by anything from a millisecond
+  to years, a shuffled log, and owners who share a name or a phone. Every string is asked for.
+- **That no place is left out, and that an overlap is given in full.** The printed places are
+  compared with exact fractions, on generated lines of every size.
+- **The warning about future dates, the exit codes and keeping control codes off the terminal,** by
+  examples.
 
 Time grows with the square of the number of strings. With 5,000 strings and 100,000 log entries, each
 command took under a second, and with ten times as many, up to 32 seconds and 84 MB.
