@@ -30,9 +30,9 @@ Strings with the same recorded time share a step, and can come up in any order u
 have to settle it. A string marked `maybe` is in the way only if such a tie turns out that way.
 `order A2` shows both.
 
-It exits with 0 for a report, even an uncertain one, 1 for a mistake in a file or a string that isn't
-in the water, 2 for a wrong option or a file that can't be read, and 3 if output was lost (141 if a
-pipe was closed).
+It exits with 0 for a report, even an uncertain one, 1 for a mistake in a file or a string that
+isn't in the water, 2 for a wrong option or a file that can't be read, and 3 if output was lost (141
+if a pipe was closed).
 
 ## The files
 Each is CSV in UTF-8, with a header. Columns may come in any order, and others are ignored.
@@ -56,12 +56,13 @@ These hold for every input, starting from the values that were read.
 - Two lines count as crossing exactly when they share a point, so a near miss never does.
 - No two strings have the same name, and a name finds its own string and no other.
 - A string is in the water exactly when it has a set with nothing logged for it later. It's there
-  only once, and lies by that set's time. So a string that was hauled after its last set is gone, and
-  one that has just been reset is on top of every string it crosses.
+  only once, and lies by that set's time. So a string that was hauled after its last set is gone,
+  and one that has just been reset is on top of every string it crosses.
 
 **Crossings**
-- Every pair that crosses is listed once, and no other, with the later string on top, or as uncertain
-  if their times are equal. The first line counts those pairs, and the strings in the water.
+- Every pair that crosses is listed once, and no other, with the later string on top, or as
+  uncertain if their times are equal. The first line counts those pairs, and the strings in the
+  water.
 - Lines that cross get at least one place, and none twice. A point is on both lines, to the nearest
   meter east and north, and an overlap's ends are exactly on both.
 
@@ -86,9 +87,9 @@ These hold for every input, starting from the values that were read.
   those lines, and all of the proposals.
 
 ## Where the proofs stop
-They start after a file's text has become names, bends and times. They end at the lists that a report
-is made of, or at the few words and counts named above. They take Stet's libraries as correct,
-including the one that decides whether two names differ only in case.
+They start after a file's text has become names, bends and times. They end at the lists that a
+report is made of, or at the few words and counts named above. They take Stet's libraries as
+correct, including the one that decides whether two names differ only in case.
 
 No index or sum in the program's own code can fail. Four things are checked at run time instead, and
 would stop the run: two about legs that meet, in src/places.stet, and two that a column exists, in
@@ -96,10 +97,11 @@ src/sheets.stet.
 
 ## What's only tested
 - **Reading the files,** by examples, and by writing generated rows untidily and reading them back.
-- **Putting a report together and printing it,** which includes its wording, where each count goes in
-  the first line, and turning lists into names. Each command's output is compared, line by line, with
-  a separate model on generated grounds. Those have times that differ by anything from a millisecond
-  to years, a shuffled log, and owners who share a name or a phone. Every string is asked for.
+- **Putting a report together and printing it,** which includes its wording, where each count goes
+  in the first line, and turning lists into names. Each command's output is compared, line by line,
+  with a separate model on generated grounds. Those have times that differ by anything from a
+  millisecond to years, a shuffled log, and owners who share a name or a phone. Every string is
+  asked for.
 - **That no place is left out, and that an overlap is given in full.** The printed places are
   compared with exact fractions, on generated lines of every size.
 - **The warning about future dates, the exit codes and keeping control codes off the terminal,** by
