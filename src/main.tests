@@ -192,6 +192,21 @@ test "no report or warning passes on a color code" with scenarios {
   })
 }
 
+test "a mistyped year can't make a string look free" with scenarios {
+  with_example(() => {
+    // B1 lies on A1. The first slip takes B1 out of the water, and the second puts A1 on top of it.
+    slip = each("2072-01-02 07:00,B1,haul", "2072-01-02 07:00,A1,set")
+    write_file(
+      "log.csv",
+      "time,string,event\n{slip}\n2027-01-03 07:00,A1,set\n2027-01-04 07:00,B1,set",
+    )
+    expect pots("order A1") == stops(
+      1,
+      `log.csv, line 2: "2072-01-02 07:00" is in the future (this computer's date is 2027-03-01)`,
+    )
+  })
+}
+
 test "an entry far in the future counts, with a warning" with scenarios {
   with_example(() => {
     write_file("log.csv", "time,string,event\n2207-01-03 07:00,A1,haul\n2027-01-04 07:00,A1,set")
