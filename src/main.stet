@@ -55,10 +55,14 @@ fn find_in_water(register: input.Register, water: [Laid], name: Str) -> Size {
     else fail Failure.refused("the log says that \"{listed_name}\" isn't in the water")
 }
 
-fn run(options: Options) {
+fn run(options: Options, now: Moment) {
+  // The harm: a report rests on a set or a haul that hasn't happened yet by anybody's clock.
+  claim before seabed.in_water(_, entries) {
+    every entry in entries { entry.time <= now + 24h }
+  }
+
   register = read_file(options.strings, text => input.read_strings(text))
   log = read_file(options.log, text => input.read_log(text, register))
-  now = Clock.now()
   for entry in log {
     if entry.is_in_future(now) {
       io.print_error("pots: {report.future_warning(register.strings, entry)}")
@@ -84,7 +88,7 @@ fn report_error(exit_code: u8, message: Str) -> u8 {
 
 fn main() -> u8 {
   options = cli.read<Options>("pots") catch e { return cli.report(e) }
-  run(options) catch failure {
+  run(options, Clock.now()) catch failure {
     return match failure {
       :refused(message) => report_error(1, message)
       :read_failed(message) => report_error(2, message)
