@@ -10,6 +10,9 @@ SPEC.md is silent on these. Each has the answer that is least likely to lift a n
 - **What if a string is set and hauled at the same recorded time?** It was hauled and reset, so it's
   in the water, whichever row comes first.
 - **What if a string is set twice with no haul between?** That's a reset whose haul wasn't logged.
+- **What if an entry is dated in the future?** It's a mistake if it's more than 24 hours ahead of the
+  computer's clock in UTC. The log has no zone, so anything nearer counts as having happened, even a
+  haul that's only planned for tomorrow morning. Naming the log's zone would close that gap.
 - **What if a string is reset somewhere else?** A string has one list of bends, which is where it
   lies now. Whoever moves it changes that list.
 - **Who is asking for a hauling order?** The requested string's owner, who is therefore not on the
@@ -37,7 +40,6 @@ SPEC.md is silent on these. Each has the answer that is least likely to lift a n
 - A string with no set in the log is ashore. A haul with no set before it is accepted.
 - A time with no seconds is at the start of its minute, so 06:30:20 is later than 06:30. A
   fraction of a second counts to the millisecond, and any more digits are dropped.
-- An entry that's more than a day in the future still counts, with a warning on standard error.
 - A string that crosses itself isn't reported.
 - A crossing's place is rounded to the nearest meter, and an overlap is given leg by leg. Crossings
   that round to the same meter are given once, and one that rounds onto an overlap is left out.

@@ -47,7 +47,7 @@ Each is CSV in UTF-8, with a header. Columns may come in any order, and others a
   origin that everyone shares, from -1,000,000,000 to 1,000,000,000.
 - An event is `set` or `haul`. To reset a string, log another `set`. Rows may come in any order.
 - Times may have seconds. They have no zone, so keep them all by one clock, which shouldn't go back
-  in the fall.
+  in the fall. A time that's more than a day in the future is refused.
 
 ## What's proved
 These hold for every input, starting from the values that were read.
@@ -55,6 +55,7 @@ These hold for every input, starting from the values that were read.
 **The water**
 - Two lines count as crossing exactly when they share a point, so a near miss never does.
 - No two strings have the same name, and a name finds its own string and no other.
+- No report rests on an entry that's more than 24 hours ahead of the time that the run started.
 - A string is in the water exactly when it has a set with nothing logged for it later. It's there
   only once, and lies by that set's time. So a string that was hauled after its last set is gone,
   and one that has just been reset is on top of every string it crosses.
@@ -104,8 +105,8 @@ src/sheets.stet.
   asked for.
 - **That no place is left out, and that an overlap is given in full.** The printed places are
   compared with exact fractions, on generated lines of every size.
-- **The warning about future dates, the exit codes and keeping control codes off the terminal,** by
-  examples.
+- **That an entry up to a day ahead is accepted, the exit codes, and keeping control codes off the
+  terminal,** by examples.
 
 Time grows with the square of the number of strings. With 5,000 strings and 100,000 log entries, each
 command took under a second, and with ten times as many, up to 32 seconds and 84 MB.

@@ -55,20 +55,28 @@ pub fn read_strings(text: Str) -> Register {
   Register { strings, names }
 }
 
-pub fn read_log(text: Str, register: Register) -> List<Entry> {
+pub fn read_log(text: Str, register: Register, now: Moment) -> List<Entry> {
   claim if succeeds {
-    every entry in result { entry.string < register.strings.size }
+    every entry in result {
+      entry.string < register.strings.size and not entry.is_in_future(now)
+    }
   }
 
   var log = List<Entry>()
   sheets.read(text, ["time", "string", "event"], row => {
     (when, name, what) = (row.cell("time"), row.cell("string"), row.cell("event"))
-    log.push(Entry {
+    entry = Entry {
       time: parse_time(when) else fail row.mistake("\"{when}\" isn't a time like 2027-01-05 06:30"),
       string: register.find(name) else fail row.mistake("\"{name}\" isn't in the file of strings"),
       event: Event.from_name(what.lower_ascii())
         else fail row.mistake("\"{what}\" isn't set or haul"),
-    })
+    }
+
+    if entry.is_in_future(now) {
+      fail row.mistake("\"{when}\" is in the future (this computer's date is {time.date(now)})")
+    }
+
+    log.push(entry)
   })
 
   log

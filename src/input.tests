@@ -4,6 +4,9 @@ import ./samples { line, minute }
 
 const header = "string,owner,phone,bends\n"
 
+// It's later than any time in these tests.
+const now = Moment.from_seconds(1 << 32)
+
 fn strings_mistake(text: Str) -> Text {
   _ = read_strings(text) catch e { return "{e.line}: {e.message}" }
   "none"
@@ -11,7 +14,7 @@ fn strings_mistake(text: Str) -> Text {
 
 fn log_of(rows: Str) -> List<Entry> {
   register = read_strings("{header}A1,Ann,1,0 0;1 1\nØ2,Bo,2,0 0;1 1")
-  read_log("time,string,event\n{rows}", register)
+  read_log("time,string,event\n{rows}", register, now)
 }
 
 fn log_mistake(rows: Str) -> Text {
@@ -98,7 +101,7 @@ test "every entry of an untidy log is read, to the second" (
     written.push(Entry { string: if is_first { 0 } else { 1 }, time: moment, event })
   }
 
-  expect read_log(untidy_file(rows, seed), register) == written
+  expect read_log(untidy_file(rows, seed), register, now) == written
 }
 
 test "a mistake in the strings is refused, with its line" {
@@ -139,7 +142,7 @@ test "a mistake in the log is refused, with its line" {
 
 fn noted_log_mistake(text: Str) -> Text {
   register = read_strings("{header}A1,Ann,1,0 0;1 1")
-  _ = read_log(text, register) catch e { return "{e.line}: {e.message}" }
+  _ = read_log(text, register, now) catch e { return "{e.line}: {e.message}" }
   "none"
 }
 

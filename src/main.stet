@@ -62,13 +62,7 @@ fn run(options: Options, now: Moment) {
   }
 
   register = read_file(options.strings, text => input.read_strings(text))
-  log = read_file(options.log, text => input.read_log(text, register))
-  for entry in log {
-    if entry.is_in_future(now) {
-      io.print_error("pots: {report.future_warning(register.strings, entry)}")
-    }
-  }
-
+  log = read_file(options.log, text => input.read_log(text, register, now))
   water = seabed.in_water(register.strings, log)
   output = match options.command {
     :crossings => report.crossings(water)

@@ -176,17 +176,19 @@ test "a name can't send codes to the terminal" with scenarios {
   })
 }
 
-test "no report or warning passes on a color code" with scenarios {
+test "no report or message passes on a color code" with scenarios {
   with_example(() => {
     red = "\u{1b}[31m"
     write_file(
       "strings.csv",
       "string,owner,phone,bends\n{red}A,{red}B,{red}1,0 0;1 1\nC,D,2,0 1;1 0",
     )
-    write_file("log.csv", "time,string,event\n2027-01-03 07:00,C,set\n2207-01-03 07:00,{red}A,set")
+    write_file("log.csv", "time,string,event\n2027-01-03 07:00,C,set\n2027-01-04 07:00,{red}A,set")
     write_file("proposals.csv", "line,bends\n{red}N,0 0;1 0\nM,0 0;0 1")
-    outcome = pots(each("crossings", "order C", "check proposals.csv"))
-    for output in [outcome.stdout, outcome.stderr] {
+    command = each("crossings", "order C", "check proposals.csv")
+    printed = pots(command).stdout
+    write_file("log.csv", "time,string,event\n2027-01-03 07:00,{red}A9,set")
+    for output in [printed, pots(command).stderr] {
       expect output.contains("[31mA") and not output.contains("\u{1b}")
     }
   })
@@ -207,34 +209,20 @@ test "a mistyped year can't make a string look free" with scenarios {
   })
 }
 
-test "an entry far in the future counts, with a warning" with scenarios {
-  with_example(() => {
-    write_file("log.csv", "time,string,event\n2207-01-03 07:00,A1,haul\n2027-01-04 07:00,A1,set")
-    expect pots("crossings") == CommandResult {
-      stdout: "0 strings in the water, with 0 crossing pairs.\n",
-      stderr: "pots: warning: the log has a haul of A1 in the future, at 2207-01-03 07:00\n",
-    }
-  })
-}
-
 // The simulated clock starts just after 2027-03-01 09:00.
-test "each command warns of each entry that's over a day ahead, and of no other" with scenarios {
+test "each command takes an entry up to a day ahead, and refuses a later one" with scenarios {
   with_example(() => {
-    write_file(
-      "log.csv",
-      """
-        time,string,event
-        2027-03-02 09:00,A1,set
-        2027-03-02 10:00,B1,set
-        2207-01-03 07:00,C1,haul
-        """,
-    )
-    outcome = pots(each("crossings", "order A1", "check proposals.csv"))
-    expect outcome.exit_code == 0 and outcome.stderr == """
-      pots: warning: the log has a set of B1 in the future, at 2027-03-02 10:00
-      pots: warning: the log has a haul of C1 in the future, at 2207-01-03 07:00
+    command = each("crossings", "order A1", "check proposals.csv")
+    log = "time,string,event\n2027-03-02 09:00,A1,set\n"
+    write_file("log.csv", log)
+    outcome = pots(command)
+    expect outcome.exit_code == 0 and outcome.stderr == ""
 
-      """
+    write_file("log.csv", "{log}2027-03-02 09:01,B1,{each("set", "haul")}")
+    expect pots(command) == stops(
+      1,
+      `log.csv, line 3: "2027-03-02 09:01" is in the future (this computer's date is 2027-03-01)`,
+    )
   })
 }
 

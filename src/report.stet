@@ -3,7 +3,6 @@ import printf
 import time
 import unicode
 import ./hauling
-import ./logbook { Entry }
 import ./places
 import ./plans { Haul }
 import ./proposals { Proposal, is_clear }
@@ -189,13 +188,6 @@ fn verdict(crossed: [Text], rivals: [Text]) -> Text {
 fn check_summary(line_count: Int, clear_count: Int) -> Text {
   lines = line_count.with_noun("proposed line", "proposed lines")
   "{lines}, with {clear_count.with_commas()} clear of everything in the water.\n"
-}
-
-pub fn future_warning(strings: [PotString], entry: Entry) -> Text {
-  require entry.string < strings.size
-
-  name = printf.replace_control_chars(strings[entry.string].name)
-  "warning: the log has a {entry.event.name} of {name} in the future, at {time_text(entry.time)}"
 }
 
 fn names(water: [Laid], strings: [Size]) -> Text {
