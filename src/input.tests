@@ -165,6 +165,12 @@ test "ditto marks in an ignored column can't hide a row" {
     == "3: a quote runs past the end of this line, and may hide other rows"
 }
 
+test "ditto marks can't hide a row when one of the rows is short" {
+  rows = "2027-01-05 06:30,A1,set,\"\n2027-01-06 06:30,A1,set,\",fog\n"
+  expect noted_log_mistake("time,string,event,boat,note\n{rows}")
+    == "2: a quote runs past the end of this line, and may hide other rows"
+}
+
 test "a quote in the header can't hide a row" {
   expect noted_log_mistake("time,string,event,\"\n2027-01-05 06:30,A1,set,\"\n")
     == "1: a quote runs past the end of this line, and may hide other rows"
