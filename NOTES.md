@@ -18,8 +18,10 @@ SPEC.md is silent on these. Each has the answer that is least likely to lift a n
 - **Who is asking for a hauling order?** The requested string's owner, who is therefore not on the
   list of people to call.
 - **What if a quoted cell runs over several lines?** Two ditto marks (`"`) in a column of notes make
-  one such cell, which hides the rows between them. So it's a mistake if it has at least as many
-  commas as a row needs, even in a column that's ignored. An honest note like that is refused too.
+  one such cell, which hides the rows between them. So it's a mistake if two lines of the file that
+  it joins each have enough commas to be a row: three for strings, two for the log and one for
+  proposals. An honest note is refused too if its lines have that many, counting the commas between
+  the other cells on those lines. The alternative is to refuse every line break in a cell.
 
 ## Rules that must always hold
 1. I'm never told to haul a string before one that lies on top of it, and no such string is left

@@ -98,6 +98,7 @@ src/sheets.stet.
 
 ## What's only tested
 - **Reading the files,** by examples, and by writing generated rows untidily and reading them back.
+  Generated files with stray quotes and short rows have to be refused, or lose no row.
 - **Putting a report together and printing it,** which includes its wording, where each count goes
   in the first line, and turning lists into names. Each command's output is compared, line by line,
   with a separate model on generated grounds. Those have times that differ by anything from a

@@ -177,7 +177,7 @@ test "a quote in the header can't hide a row" {
 }
 
 test "a note may have many commas, or several lines" {
-  note = each("fog, rain, wind, swell, ice", "fog, rain,\nthen sun")
+  note = each("fog, rain, wind, swell, ice", "fog, rain,\nthen sun", "fog, rain, wind,\nthen sun")
   expect noted_log_mistake("time,string,event,note\n2027-01-05 06:30,A1,set,\"{note}\"") == "none"
 }
 

@@ -17,7 +17,7 @@ pub fn Row.mistake(self, message: Str) -> Mistake { Mistake { line: @line, messa
 pub fn read(text: Str, columns: [Str], handle: fn(Row) fails Mistake) {
   {
     var reader = csv.named_reader(text, ',')
-    refuse_hidden_rows(reader.names, line: 1)
+    refuse_hidden_rows(reader.names, columns, line: 1)
     reader.rename_columns(name => name.trim().lower_ascii())
     for column in columns {
       if not reader.names.any(name => name == column) {
@@ -26,7 +26,7 @@ pub fn read(text: Str, columns: [Str], handle: fn(Row) fails Mistake) {
     }
 
     while reader.next() {
-      refuse_hidden_rows(reader.row, reader.line)
+      refuse_hidden_rows(reader.row, columns, reader.line)
       if not reader.row.all(cell => cell.is_blank()) { handle(current_row(reader, columns)) }
     }
   } catch csv.ParseError(e) {
@@ -34,10 +34,10 @@ pub fn read(text: Str, columns: [Str], handle: fn(Row) fails Mistake) {
   }
 }
 
-// Two stray quotes in a column, such as ditto marks, are valid CSV for one cell that has swallowed
-// the rows between them. Such a cell always has a line break, and a whole row's commas.
-fn refuse_hidden_rows(cells: [Text], line: Int) {
-  if cells.any(cell => cell.has('\n') and cell.count(",") >= cells.size - 1) {
+// Two stray quotes, such as ditto marks, are valid CSV for one cell that joins the rows from the
+// first to the second. However short those rows are, each has commas between its needed cells.
+fn refuse_hidden_rows(cells: [Text], columns: [Str], line: Int) {
+  if cells.join(",").lines().count(typed => typed.count(",") + 1 >= columns.size) > 1 {
     fail Mistake {
       line,
       message: "a quote runs past the end of this line, and may hide other rows",
