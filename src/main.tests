@@ -242,6 +242,16 @@ test "a mistake or a missing file stops the run before anything is printed" with
   })
 }
 
+test "a second file of strings or a second log is refused, and neither is dropped" with scenarios {
+  with_example(() => {
+    write_file("more_log.csv", "time,string,event\n2027-01-03 07:00,A1,set\n")
+    write_file("more_strings.csv", example_strings)
+    (option, file) = each(("--log", "more_log.csv"), ("--strings", "more_strings.csv"))
+    expect pots(each("{option} {file} order A1", "order A1 {option} {file}"))
+      == stops(2, "{option} was given twice (see --help)")
+  })
+}
+
 test "a reader that goes away ends the tool with 141" with scenarios {
   with_example(() => {
     process = start_command("-s strings.csv -l log.csv crossings")
