@@ -81,7 +81,7 @@ fn report_error(exit_code: u8, message: Str) -> u8 {
 }
 
 fn main() -> u8 {
-  options = cli.read<Options>("pots") catch e { return cli.report(e) }
+  options = cli.read<Options>("pots", reject_repeats: true) catch e { return cli.report(e) }
   run(options, Clock.now()) catch failure {
     return match failure {
       :refused(message) => report_error(1, message)
