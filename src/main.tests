@@ -137,6 +137,27 @@ test "owners who share a name or a phone each get a call, even the asker's names
   })
 }
 
+test "two neighbors who are each written as a ditto mark aren't taken for one owner"
+    with scenarios {
+  with_example(() => {
+    // This is how a spreadsheet saves a cell that holds just a ditto mark.
+    ditto = `""""`
+    write_file(
+      "strings.csv",
+      """
+        string,owner,phone,bends
+        A2,Ann,555-0101,0 50; 100 50
+        A1,{ditto},{ditto},0 0; 100 0
+        B2,Bo,555-0102,200 -5; 200 5
+        B1,{ditto},{ditto},20 -5; 20 5
+        """,
+    )
+    write_file("log.csv", "time,string,event\n2027-01-03 07:00,A1,set\n2027-01-04 07:00,B1,set")
+    expect pots("order A1")
+      == stops(1, `strings.csv, line 3: the owner needs a name, and not just "`)
+  })
+}
+
 test "order refuses a string that's unknown or ashore" with scenarios {
   with_example(() => {
     expect pots("order Z9") == stops(1, `"Z9" isn't in the file of strings`)
