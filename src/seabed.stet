@@ -1,8 +1,16 @@
 // The strings that are in the water, and which of them lie on which.
+import unicode
 import ./lines { Line, lines_cross }
 import ./logbook { Entry, is_current_set }
 
-pub data Owner { name: Text, phone: Text }
+// A mark such as a ditto or a dash names nobody, and would make one owner of all who wrote it.
+pub type OwnerName = Text where has_letter_or_digit(it)
+
+fn has_letter_or_digit(text: Str) -> Bool {
+  text.char_list().any(c => unicode.is_letter(c) or unicode.is_digit(c))
+}
+
+pub data Owner { name: OwnerName, phone: Text }
 pub data PotString { name: Text, owner: Owner, line: Line }
 
 // A string that's in the water. Other modules refer to one by its position in a list, `water`.
