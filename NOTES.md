@@ -17,6 +17,9 @@ SPEC.md is silent on these. Each has the answer that is least likely to lift a n
   lies now. Whoever moves it changes that list.
 - **Who is asking for a hauling order?** The requested string's owner, who is therefore not on the
   list of people to call.
+- **What if an owner isn't known?** A word such as "unknown" or "ditto" is taken as a name. Strings
+  with the same word and the same phone have one owner, so one's order says nobody to call about the
+  other. The alternative is a list of such words to refuse.
 - **What if a quoted cell runs over several lines?** Two ditto marks (`"`) in a column of notes make
   one such cell, which hides the rows between them. So it's a mistake if two lines of the file that
   it joins each have enough commas to be a row: three for strings, two for the log and one for
@@ -40,6 +43,7 @@ SPEC.md is silent on these. Each has the answer that is least likely to lift a n
 - There is one file of strings and one log. Giving either option twice is refused.
 - Names of strings and proposals, column names and events are matched whatever their case.
 - An owner is a name and a phone, as typed. If either differs, it's someone else, who gets a call.
+  The name needs a letter or a digit, so a ditto mark or a dash is a mistake.
 - A string with no set in the log is ashore. A haul with no set before it is accepted.
 - A time with no seconds is at the start of its minute, so 06:30:20 is later than 06:30. A
   fraction of a second counts to the millisecond, and any more digits are dropped.

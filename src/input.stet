@@ -6,7 +6,7 @@ import ./geometry { Coordinate, Point, max_coordinate }
 import ./lines { Bends, Line }
 import ./logbook { Entry, Event }
 import ./proposals { Proposal }
-import ./seabed { Owner, PotString }
+import ./seabed { Owner, OwnerName, PotString }
 import ./sheets { Row }
 
 // The position of each row so far, by its name in lower case.
@@ -48,8 +48,7 @@ pub fn read_strings(text: Str) -> Register {
 
     name = row.cell("string")
     names.add(row, name)
-    owner = Owner { name: row.cell("owner"), phone: row.cell("phone") }
-    strings.push(PotString { name, owner, line: read_line(row) })
+    strings.push(PotString { name, owner: read_owner(row), line: read_line(row) })
   })
 
   Register { strings, names }
@@ -91,6 +90,12 @@ pub fn read_proposals(text: Str) -> List<Proposal> {
   })
 
   proposed
+}
+
+fn read_owner(row: Row) -> Owner {
+  typed = row.cell("owner")
+  name = OwnerName.of(typed) else fail row.mistake("the owner needs a name, and not just {typed}")
+  Owner { name, phone: row.cell("phone") }
 }
 
 fn read_line(row: Row) -> Line {

@@ -118,6 +118,13 @@ test "a mistake in the strings is refused, with its line" {
     == "2: \"{bend}\" isn't a bend in whole meters, like 100 -50"
 }
 
+test "an owner's name may be in any script, or a boat's number, but not just a mark" {
+  expect strings_mistake("{header}A,{each("Å", "林", "1042", "(Bo)")},-,0 0;1 1") == "none"
+  mark = each("-", "?", "''", "”", "\u{3003}")
+  expect strings_mistake("{header}A,{mark},1,0 0;1 1")
+    == "2: the owner needs a name, and not just {mark}"
+}
+
 test "coordinates are checked against their limit" {
   expect strings_mistake("{header}A,B,1,-1000000000 0;0 1000000000") == "none"
   bend = each("1000000001 0", "0 -1000000001")
