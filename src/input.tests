@@ -30,6 +30,21 @@ test "strings are read as a spreadsheet saves them" {
   expect string.line.legs == line([(0, 0), (5, -7), (9, 9)]).legs
 }
 
+test "an untidy header, or a line of spaces, doesn't stop a good file from being read" {
+  row = "A1,Ann,1,0 0;1 1"
+  text = each(
+    "string,owner,phone,bends,note,Note\n{row},,",
+    "string,owner\u{a0},phone,bends\n{row}",
+    ",,,\n{header}{row}",
+    "{header}{row}\n \n",
+  )
+  expect strings_mistake(text) == "none"
+}
+
+test "a mistake in the header is given with the header's own line" {
+  expect strings_mistake("\n\nstring,owner,bends") == "3: the header has no column named phone"
+}
+
 fn bends_cell(bends: Bends) -> Text { bends.map(bend => "{bend.x} {bend.y}").join("; ") }
 
 test "any bends read back as they were written" (bends: Bends) {
