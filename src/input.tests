@@ -53,27 +53,31 @@ test "any bends read back as they were written" (bends: Bends) {
 }
 
 // Writes the rows, of which the first is the header, as a spreadsheet or a person might: with the
-// columns in any order, a column of notes, empty rows, and spaces or quotes around the cells.
+// columns in any order, columns of notes, empty rows, and spaces or quotes around the cells.
 fn untidy_file(rows: [List<Text>], seed: u64) -> Text {
   var rng = random.new(seed), text = ""
-  var columns = List<Int>.filled_by(rows[0].size + 1, i => i)
+  var columns = List<Int>.filled_by(rows[0].size + rng.below(3), i => i)
   rng.shuffle(edit columns)
   for at, row in rows {
     note: Text = if at == 0 or rng.below(2) == 0 { "note" } else { "" }
     var cells = List<Text>()
     for column in columns {
-      padding = ["", " ", "\t", "\u{a0}"][rng.below(if at == 0 { 3 } else { 4 })]
+      padding = ["", " ", "\t", "\u{a0}"][rng.below(4)]
       cell = "{padding}{row.get(column) else note}{padding}"
       is_quoted = cell.has(',') or cell.has('"') or rng.below(2) == 0
       cells.push(if is_quoted { "\"{cell.replace("\"", "\"\"")}\"" } else { cell })
     }
 
     ending = ["\n", "\r\n"][rng.below(2)]
+    if rng.below(3) == 0 { text += empty_row(edit rng, columns.size) + ending }
     text += cells.join(",") + ending
-    if rng.below(3) == 0 { text += ",".repeat(row.size * rng.below(2)) + ending }
   }
 
-  text
+  text + empty_row(edit rng, columns.size)
+}
+
+fn empty_row(edit rng: random.Rng, width: Int) -> Text {
+  " ".repeat(rng.below(2)) + ",".repeat(rng.below(width + 1))
 }
 
 table Member | called: Str                               | phone: Str {
