@@ -41,6 +41,7 @@ SPEC.md is silent on these. Each has the answer that is least likely to lift a n
 - Any mistake in a file stops the run, with its line. That includes a blank cell in a needed column,
   a name that's listed twice, and a log entry for a string that isn't in the file of strings.
 - There is one file of strings and one log. Giving either option twice is refused.
+- Empty rows are skipped, even above the header. Only a needed column has to have a name of its own.
 - Names of strings and proposals, column names and events are matched whatever their case.
 - An owner is a name and a phone, as typed. If either differs, it's someone else, who gets a call.
   The name needs a letter or a digit, so a ditto mark or a dash is a mistake.

@@ -126,6 +126,10 @@ test "every entry of an untidy log is read, to the second" (
 test "a mistake in the strings is refused, with its line" {
   expect strings_mistake("") == "1: the header has no column named string"
   expect strings_mistake("string,owner,bends") == "1: the header has no column named phone"
+  expect strings_mistake("string,owner,phone,bends,Owner")
+    == "1: the header has two columns named owner"
+  expect strings_mistake("{header}{each("A,B,1", "A,B,1,0 0;1 1,")}")
+    == "2: a row has a different number of cells than the header"
   expect strings_mistake("{header}A, ,1,0 0;1 1") == "2: the column owner is blank"
   expect strings_mistake("{header}A,B,1,0 0;1 1\n\na,B,1,0 0;1 1") == `4: "a" is listed twice`
   expect strings_mistake("{header}A,B,1,0 0")

@@ -16,22 +16,43 @@ pub fn Row.mistake(self, message: Str) -> Mistake { Mistake { line: @line, messa
 // Passes each row that isn't empty to `handle`. Columns are found by name, and others are ignored.
 pub fn read(text: Str, columns: [Str], handle: fn(Row) fails Mistake) {
   {
-    var reader = csv.named_reader(text, ',')
-    refuse_hidden_rows(reader.names, columns, line: 1)
-    reader.rename_columns(name => name.trim().lower_ascii())
-    for column in columns {
-      if not reader.names.any(name => name == column) {
-        fail Mistake { line: 1, message: "the header has no column named {column}" }
-      }
+    var reader = csv.reader(text, ',')
+    names: List<Text> = if next_filled_row(edit reader, columns) {
+      reader.row.map(name => unicode.trim(name).lower_ascii())
+    } else {
+      []
     }
 
-    while reader.next() {
-      refuse_hidden_rows(reader.row, columns, reader.line)
-      if not reader.row.all(cell => cell.is_blank()) { handle(current_row(reader, columns)) }
+    positions = Map.of(columns, column => (Text(column), find_column(names, column, reader.line)))
+    while next_filled_row(edit reader, columns) {
+      if reader.row.size != names.size {
+        fail csv.ParseError { line: reader.line, kind: :wrong_cell_count }
+      }
+
+      handle(current_row(reader, positions))
     }
   } catch csv.ParseError(e) {
     fail Mistake { line: e.line, message: "{e.kind.message()}" }
   }
+}
+
+// Moves to the next row that isn't empty, and returns false if there is none.
+fn next_filled_row(edit reader: csv.Reader, columns: [Str]) -> Bool {
+  while reader.next() {
+    refuse_hidden_rows(reader.row, columns, reader.line)
+    if not reader.row.all(cell => cell.is_blank()) { return true }
+  }
+
+  false
+}
+
+fn find_column(names: [Text], column: Str, line: Int) -> Size {
+  if names.count(name => name == column) > 1 {
+    fail Mistake { line, message: "the header has two columns named {column}" }
+  }
+
+  names.find_where(name => name == column)
+    else fail Mistake { line, message: "the header has no column named {column}" }
 }
 
 // Two stray quotes, such as ditto marks, are valid CSV for one cell that joins the rows from the
@@ -45,10 +66,10 @@ fn refuse_hidden_rows(cells: [Text], columns: [Str], line: Int) {
   }
 }
 
-fn current_row(reader: csv.Reader, columns: [Str]) -> Row {
+fn current_row(reader: csv.Reader, positions: Map<Text, Size>) -> Row {
   var row = Row { line: reader.line, cells: Map() }
-  for column in columns {
-    cell = unicode.trim(reader.get(column) else panic("the header has this column"))
+  for column, at in positions {
+    cell = unicode.trim(reader.row.get(at) else panic("the row is as wide as the header"))
     if cell.is_empty() { fail row.mistake("the column {column} is blank") }
     row.cells[column] = cell
   }
