@@ -148,6 +148,11 @@ test "an owner's name may be in any script, or a boat's number, but not just a m
     == "2: the owner needs a name, and not just {mark}"
 }
 
+test "a cell with nothing to see in it is blank" {
+  phone = each("\u{200b}", "\u{feff} ", "\u{a0}")
+  expect strings_mistake("{header}A,B,{phone},0 0;1 1") == "2: the column phone is blank"
+}
+
 test "coordinates are checked against their limit" {
   expect strings_mistake("{header}A,B,1,-1000000000 0;0 1000000000") == "none"
   bend = each("1000000001 0", "0 -1000000001")
