@@ -70,7 +70,7 @@ fn current_row(reader: csv.Reader, positions: Map<Text, Size>) -> Row {
   var row = Row { line: reader.line, cells: Map() }
   for column, at in positions {
     cell = unicode.trim(reader.row.get(at) else panic("the row is as wide as the header"))
-    if cell.is_empty() { fail row.mistake("the column {column} is blank") }
+    if cell.is_blank() { fail row.mistake("the column {column} is blank") }
     row.cells[column] = cell
   }
 
