@@ -181,6 +181,27 @@ test "check says which proposed lines cross nothing" with scenarios {
   })
 }
 
+test "a long list of names is given in full" with scenarios {
+  with_example(() => {
+    // A1 and Top run east, under and over 100 of Bo's strings that run north.
+    var strings = "string,owner,phone,bends\nA1,Ann,1,0 0;200 0\nTop,Cy,3,0 2;200 2\n"
+    var log = "time,string,event\n2027-01-03 06:00,A1,set\n2027-01-03 08:00,Top,set\n"
+    names = List<Text>.filled_by(100, i => "B{i}")
+    for x, name in names {
+      strings += "{name},Bo,2,{x} -5;{x} 5\n"
+      log += "2027-01-03 07:00,{name},set\n"
+    }
+
+    write_file("strings.csv", strings)
+    write_file("log.csv", log)
+    write_file("proposals.csv", "line,bends\nN,0 1;200 1")
+    output = pots("order A1").stdout
+    expect output.contains("  lies on {names.join(", ")}\n")
+    expect output.ends_with("\nBo    2      {names.join(", ")}\n")
+    expect pots("check proposals.csv").stdout.ends_with("  crosses {names.join(" (Bo), ")} (Bo)\n")
+  })
+}
+
 test "check refuses two proposals with one name" with scenarios {
   with_example(() => {
     write_file("proposals.csv", "line,bends\nN,0 0;1 1\nn,2 2;3 3")
