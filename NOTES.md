@@ -1,8 +1,23 @@
 # Notes
 
 ## Open questions
-SPEC.md is silent on these. Each has the answer that is least likely to lift a neighbor's line.
+SPEC.md is silent on these. The first four can still hide a neighbor's line or call, and need the
+owner's decision. The rest have the answer that is least likely to lift a neighbor's line.
 
+- **What if an entry is dated in the future?** It's a mistake if it's more than 24 hours ahead of
+  the computer's clock in UTC. The log has no zone, so anything nearer counts as having happened,
+  even a haul that's only planned for tomorrow morning. Naming the log's zone would close that gap.
+- **What if a date is mistyped into the past?** It's believed. A set typed as last January falls
+  before the string's last haul, so the string counts as ashore. The alternative is to refuse a log
+  whose sets and hauls don't alternate, or whose rows aren't in time order. Both are accepted now,
+  as is a haul with no set before it.
+- **Is 06:30 the same recorded time as 06:30:20?** No, it's the start of its minute, so it's
+  earlier. If one boat logs seconds and another doesn't, the wrong string can be put on top, and a
+  reset at 06:30 after a haul at 06:30:20 leaves the string ashore. The alternative is to treat a
+  whole minute as one time.
+- **What if an owner isn't known?** A word such as "unknown" or "ditto" is taken as a name. Strings
+  with the same word and the same phone have one owner, so one's order says nobody to call about the
+  other. The alternative is a list of such words to refuse.
 - **Is a touch a crossing?** Yes. Lines that share even one point cross, as when one ends on the
   other. Any gap at all, however small, is a near miss.
 - **What is the order when crossing strings have the same time?** Either may be on top, so both are
@@ -10,16 +25,10 @@ SPEC.md is silent on these. Each has the answer that is least likely to lift a n
 - **What if a string is set and hauled at the same recorded time?** It was hauled and reset, so it's
   in the water, whichever row comes first.
 - **What if a string is set twice with no haul between?** That's a reset whose haul wasn't logged.
-- **What if an entry is dated in the future?** It's a mistake if it's more than 24 hours ahead of the
-  computer's clock in UTC. The log has no zone, so anything nearer counts as having happened, even a
-  haul that's only planned for tomorrow morning. Naming the log's zone would close that gap.
 - **What if a string is reset somewhere else?** A string has one list of bends, which is where it
   lies now. Whoever moves it changes that list.
 - **Who is asking for a hauling order?** The requested string's owner, who is therefore not on the
   list of people to call.
-- **What if an owner isn't known?** A word such as "unknown" or "ditto" is taken as a name. Strings
-  with the same word and the same phone have one owner, so one's order says nobody to call about the
-  other. The alternative is a list of such words to refuse.
 - **What if a quoted cell runs over several lines?** Two ditto marks (`"`) in a column of notes make
   one such cell, which hides the rows between them. So it's a mistake if two lines of the file that
   it joins each have enough commas to be a row: three for strings, two for the log and one for
@@ -45,9 +54,8 @@ SPEC.md is silent on these. Each has the answer that is least likely to lift a n
 - Names of strings and proposals, column names and events are matched whatever their case.
 - An owner is a name and a phone, as typed. If either differs, it's someone else, who gets a call.
   The name needs a letter or a digit, so a ditto mark or a dash is a mistake.
-- A string with no set in the log is ashore. A haul with no set before it is accepted.
-- A time with no seconds is at the start of its minute, so 06:30:20 is later than 06:30. A
-  fraction of a second counts to the millisecond, and any more digits are dropped.
+- A string with no set in the log is ashore.
+- A fraction of a second counts to the millisecond, and any more digits are dropped.
 - A string that crosses itself isn't reported.
 - A crossing's place is rounded to the nearest meter, and an overlap is given leg by leg. Crossings
   that round to the same meter are given once, and one that rounds onto an overlap is left out.

@@ -43,6 +43,7 @@ Each is CSV in UTF-8, with a header. Columns may come in any order, and others a
 | Log | `time,string,event` | `2027-01-03 07:00,A1,set` |
 | Proposals | `line,bends` | `North,0 700; 600 700` |
 
+- An owner's name needs a letter or a digit, so write it out in place of a ditto mark.
 - Bends are two or more points from one end to the other, each in whole meters east and north of an
   origin that everyone shares, from -1,000,000,000 to 1,000,000,000.
 - An event is `set` or `haul`. To reset a string, log another `set`. Rows may come in any order.
@@ -55,7 +56,7 @@ These hold for every input, starting from the values that were read.
 **The water**
 - Two lines count as crossing exactly when they share a point, so a near miss never does.
 - No two strings have the same name, and a name finds its own string and no other.
-- No report rests on an entry that's more than 24 hours ahead of the time that the run started.
+- No report rests on an entry that's more than 24 hours ahead of the clock's reading.
 - A string is in the water exactly when it has a set with nothing logged for it later. It's there
   only once, and lies by that set's time. So a string that was hauled after its last set is gone,
   and one that has just been reset is on top of every string it crosses.
@@ -103,11 +104,11 @@ src/sheets.stet.
   in the first line, and turning lists into names. Each command's output is compared, line by line,
   with a separate model on generated grounds. Those have times that differ by anything from a
   millisecond to years, a shuffled log, and owners who share a name or a phone. Every string is
-  asked for.
+  asked for. Lists of more than six names are tested by one example.
 - **That no place is left out, and that an overlap is given in full.** The printed places are
   compared with exact fractions, on generated lines of every size.
-- **That an entry up to a day ahead is accepted, the exit codes, and keeping control codes off the
-  terminal,** by examples.
+- **Reading the clock, accepting an entry up to a day ahead, the options, the exit codes and keeping
+  control codes off the terminal,** by examples.
 
 Time grows with the square of the number of strings. With 5,000 strings and 100,000 log entries, each
 command took under a second, and with ten times as many, up to 32 seconds and 84 MB.
