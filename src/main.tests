@@ -103,6 +103,175 @@ test "order counts what's sure apart from what depends on a tie" with scenarios 
   })
 }
 
+// B1 crosses both A1 and C1, and the proposed line crosses only B1.
+fn with_log(rows: [Str], scene: fn()) {
+  with_example(() => {
+    write_file(
+      "strings.csv",
+      """
+        string,owner,phone,bends
+        A1,Ann,555-0101,0 0; 400 0
+        B1,Bo,555-0102,200 -100; 200 100
+        C1,Cara,555-0103,100 50; 300 50
+        """,
+    )
+    write_file("log.csv", "time,string,event\n{rows.join("\n")}\n")
+    write_file("proposals.csv", "line,bends\nSouth,100 -50; 300 -50\n")
+    scene()
+  })
+}
+
+test "a set without seconds is tied with a set in the same minute" with scenarios {
+  log: List<Str> = ["2027-01-04 06:30:20,A1,set", "2027-01-04 06:30,B1,set"]
+  with_log(log, () => {
+    expect pots("order A1") == prints("""
+      1 string may have to come up before A1 (Ann).
+
+      Step  String    Set               Why
+      1     B1 (Bo)   2027-01-04 06:30  maybe: UNCERTAIN with A1
+      1     A1 (Ann)  2027-01-04 06:30  requested; UNCERTAIN with B1
+
+      UNCERTAIN: these have the same recorded time, so either may be on top.
+      Settle it between the owners before either is lifted.
+      Step  String    String
+      1     A1 (Ann)  B1 (Bo)
+
+      Call  Phone     About
+      Bo    555-0102  B1
+      """)
+  })
+}
+
+test "a reset without seconds doesn't leave a string ashore" with scenarios {
+  log: List<Str> = [
+    "2027-01-02 07:00,A1,set",
+    "2027-01-03 07:00,B1,set",
+    "2027-01-04 06:30:20,B1,haul",
+    "2027-01-04 06:30,B1,set",
+  ]
+  with_log(log, () => {
+    expect pots("order A1") == prints("""
+      1 string must come up before A1 (Ann).
+
+      Step  String    Set               Why
+      1     B1 (Bo)   2027-01-04 06:30  lies on A1
+      2     A1 (Ann)  2027-01-02 07:00  requested
+
+      Call  Phone     About
+      Bo    555-0102  B1
+      """)
+  })
+}
+
+test "a minute's last second is tied with it, and the next minute isn't" with scenarios {
+  log: List<Str> = [
+    "2027-01-04 06:30,A1,set",
+    "2027-01-04 06:30:59,B1,set",
+    "2027-01-04 06:31:00,C1,set",
+  ]
+  with_log(log, () => {
+    expect pots("crossings") == prints("""
+      3 strings in the water, with 2 crossing pairs.
+
+      On top     Underneath  Where
+      C1 (Cara)  B1 (Bo)     crosses at (200 50)
+
+      UNCERTAIN: these have the same recorded time, so either may be on top.
+      String    String   Where
+      A1 (Ann)  B1 (Bo)  crosses at (200 0)
+      """)
+  })
+}
+
+test "a minute whose entries all have seconds keeps them, even if they're 00" with scenarios {
+  log: List<Str> = [
+    "2027-01-04 06:30:00,A1,set",
+    "2027-01-04 06:30:20,B1,set",
+    "2027-01-03 06:30,C1,set",
+  ]
+  with_log(log, () => {
+    expect pots("order A1") == prints("""
+      1 string must come up before A1 (Ann).
+
+      Step  String    Set                  Why
+      1     B1 (Bo)   2027-01-04 06:30:20  lies on A1
+      2     A1 (Ann)  2027-01-04 06:30     requested
+
+      Call  Phone     About
+      Bo    555-0102  B1
+      """)
+  })
+}
+
+test "a haul without seconds ties the other strings that were set in its minute" with scenarios {
+  log: List<Str> = [
+    "2027-01-04 06:30:10,A1,set",
+    "2027-01-04 06:30:50,B1,set",
+    "2027-01-03 07:00,C1,set",
+    "2027-01-04 06:30,C1,haul",
+  ]
+  with_log(log, () => {
+    expect pots("order B1") == prints("""
+      1 string may have to come up before B1 (Bo).
+
+      Step  String    Set               Why
+      1     A1 (Ann)  2027-01-04 06:30  maybe: UNCERTAIN with B1
+      1     B1 (Bo)   2027-01-04 06:30  requested; UNCERTAIN with A1
+
+      UNCERTAIN: these have the same recorded time, so either may be on top.
+      Settle it between the owners before either is lifted.
+      Step  String    String
+      1     A1 (Ann)  B1 (Bo)
+
+      Call  Phone     About
+      Ann   555-0101  A1
+      """)
+  })
+}
+
+test "the second before a minute isn't tied with it" with scenarios {
+  log: List<Str> = [
+    "2027-01-04 06:29:59,A1,set",
+    "2027-01-04 06:30,B1,set",
+    "2027-01-04 06:30:05,C1,set",
+  ]
+  with_log(log, () => {
+    expect pots("order A1") == prints("""
+      1 string must come up before A1 (Ann), and 1 more may have to.
+
+      Step  String     Set                  Why
+      1     B1 (Bo)    2027-01-04 06:30     lies on A1; UNCERTAIN with C1
+      1     C1 (Cara)  2027-01-04 06:30     maybe: UNCERTAIN with B1
+      2     A1 (Ann)   2027-01-04 06:29:59  requested
+
+      UNCERTAIN: these have the same recorded time, so either may be on top.
+      Settle it between the owners before either is lifted.
+      Step  String   String
+      1     B1 (Bo)  C1 (Cara)
+
+      Call  Phone     About
+      Bo    555-0102  B1
+      Cara  555-0103  C1
+      """)
+  })
+}
+
+test "a proposal crosses a string that was reset without seconds" with scenarios {
+  log: List<Str> = [
+    "2027-01-03 07:00,B1,set",
+    "2027-01-04 06:30:20,B1,haul",
+    "2027-01-04 06:30,B1,set",
+  ]
+  with_log(log, () => {
+    expect pots("check proposals.csv") == prints("""
+      1 proposed line, with 0 clear of everything in the water.
+
+      Line   Result
+      South  crosses B1 (Bo)
+      """)
+  })
+}
+
 test "owners who share a name or a phone each get a call, even the asker's namesake"
     with scenarios {
   with_example(() => {
