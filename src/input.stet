@@ -4,7 +4,7 @@ import time
 import unicode
 import ./geometry { Coordinate, Point, max_coordinate }
 import ./lines { Bends, Line }
-import ./logbook { Entry, Event }
+import ./logbook { Event, WrittenEntry }
 import ./proposals { Proposal }
 import ./seabed { Owner, OwnerName, PotString }
 import ./sheets { Row }
@@ -54,18 +54,19 @@ pub fn read_strings(text: Str) -> Register {
   Register { strings, names }
 }
 
-pub fn read_log(text: Str, register: Register, now: Moment) -> List<Entry> {
+pub fn read_log(text: Str, register: Register, now: Moment) -> List<WrittenEntry> {
   claim if succeeds {
     every entry in result {
       entry.string < register.strings.size and not entry.is_in_future(now)
     }
   }
 
-  var log = List<Entry>()
+  var log = List<WrittenEntry>()
   sheets.read(text, ["time", "string", "event"], row => {
     (when, name, what) = (row.cell("time"), row.cell("string"), row.cell("event"))
-    entry = Entry {
+    entry = WrittenEntry {
       time: parse_time(when) else fail row.mistake("\"{when}\" isn't a time like 2027-01-05 06:30"),
+      has_seconds: when.count(":") == 2,
       string: register.find(name) else fail row.mistake("\"{name}\" isn't in the file of strings"),
       event: Event.from_name(what.lower_ascii())
         else fail row.mistake("\"{what}\" isn't set or haul"),

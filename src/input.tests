@@ -12,7 +12,7 @@ fn strings_mistake(text: Str) -> Text {
   "none"
 }
 
-fn log_of(rows: Str) -> List<Entry> {
+fn log_of(rows: Str) -> List<WrittenEntry> {
   register = read_strings("{header}A1,Ann,1,0 0;1 1\nØ2,Bo,2,0 0;1 1")
   read_log("time,string,event\n{rows}", register, now)
 }
@@ -107,17 +107,23 @@ test "every proposal of an untidy file is read, whole" (paths: List<Bends>, seed
   expect read_proposals(untidy_file(rows, seed)) == written
 }
 
-test "every entry of an untidy log is read, to the second" (
-  entries: List<(Bool, u32, Event)>,
+test "every entry of an untidy log is read, with or without seconds" (
+  entries: List<(Bool, u32, Bool, Event)>,
   seed: u64,
 ) {
   register = read_strings("{header}A1,Ann,1,0 0;1 1\nA10,Bo,2,0 0;1 1")
-  var rows: List<List<Text>> = [["time", "string", "event"]], written = List<Entry>()
-  for (is_first, seconds, event) in entries {
-    moment = Moment.epoch() + 1s * Int(seconds)
+  var rows: List<List<Text>> = [["time", "string", "event"]], written = List<WrittenEntry>()
+  for (is_first, seconds, has_seconds, event) in entries {
+    moment = (Moment.epoch() + 1s * Int(seconds)).round_down(if has_seconds { 1s } else { 1m })
+    clock = "{time.time_of_day(moment)}"
     name: Text = if is_first { "A1" } else { "A10" }
-    rows.push(["{time.date(moment)} {time.time_of_day(moment)}", name, event.name])
-    written.push(Entry { string: if is_first { 0 } else { 1 }, time: moment, event })
+    rows.push([
+      "{time.date(moment)} {if has_seconds { clock } else { clock[..5] }}",
+      name,
+      event.name,
+    ])
+    string = if is_first { 0 } else { 1 }
+    written.push(WrittenEntry { string, time: moment, has_seconds, event })
   }
 
   expect read_log(untidy_file(rows, seed), register, now) == written
@@ -162,16 +168,29 @@ test "coordinates are checked against their limit" {
 
 test "the log names strings and events in any case" {
   expect log_of("1970-01-01 01:02,ø2,Set\n1970-01-02T00:00:30,a1,HAUL") == [
-    Entry { string: 1, time: minute(62), event: :set },
-    Entry { string: 0, time: minute(1440) + 30s, event: :haul },
+    WrittenEntry { string: 1, time: minute(62), has_seconds: false, event: :set },
+    WrittenEntry { string: 0, time: minute(1440) + 30s, has_seconds: true, event: :haul },
   ]
+}
+
+test "a time has seconds even if they're 00, or have a fraction" {
+  clock = each("06:30:00", "06:30:00.000", "06:30:20.5")
+  expect log_of("2027-01-05{each(" ", "T")}{clock},A1,set")[0].has_seconds
 }
 
 test "a mistake in the log is refused, with its line" {
   expect log_mistake("2027-01-05 06:30,A2,set") == `2: "A2" isn't in the file of strings`
   expect log_mistake("2027-01-05 06:30,A1,lost") == `2: "lost" isn't set or haul`
 
-  when = each("2027-01-05", "2027-02-30 06:30", "2027-01-05 25:00", "2027-01-05T06:30:00+01:00")
+  when = each(
+    "2027-01-05",
+    "2027-02-30 06:30",
+    "2027-01-05 25:00",
+    "2027-01-05T06:30:00+01:00",
+    "2027-01-05T06:30+01:00",
+    "2027-01-05 06:30:",
+    "2027-01-05 06:30.5",
+  )
   expect log_mistake("{when},A1,set") == "2: \"{when}\" isn't a time like 2027-01-05 06:30"
 }
 

@@ -3,13 +3,51 @@
 pub type Event = set | haul
 
 // `string` is a position in the list of strings. Entries may come in any order.
+pub data WrittenEntry { string: Size, time: Moment, has_seconds: Bool, event: Event }
+
+// An entry with its recorded time, which can be compared with any other's.
 pub data Entry { string: Size, time: Moment, event: Event }
+
+// Whether the log shows that `later` happened after `earlier`. A time without seconds may have been
+// anywhere in its minute.
+pub spec fn is_surely_after(later: WrittenEntry, earlier: WrittenEntry) -> Bool {
+  if later.has_seconds and earlier.has_seconds {
+    later.time > earlier.time
+  } else {
+    later.time.round_down(1m) > earlier.time.round_down(1m)
+  }
+}
+
+// One entry without seconds gives its whole minute one time, whatever its string or event.
+pub spec fn recorded_time(log: [WrittenEntry], entry: WrittenEntry) -> Moment {
+  minute = entry.time.round_down(1m)
+  is_whole = any other in log {
+    not other.has_seconds and other.time.round_down(1m) == minute
+  }
+
+  if is_whole { minute } else { entry.time }
+}
+
+pub fn recorded(log: [WrittenEntry]) -> List<Entry> {
+  claim result.size == log.size
+  claim every i, entry in log {
+    result[i] == Entry { string: entry.string, time: recorded_time(log, entry), event: entry.event }
+  }
+
+  log.map(entry => Entry { string: entry.string, time: entry.time, event: entry.event })
+}
 
 // Whether this entry is the set that put its string where it now lies: nothing was logged for that
 // string afterward. A haul at the very same time is taken to be the first half of a reset.
 pub spec fn is_current_set(log: [Entry], entry: Entry) -> Bool {
   entry.event == :set and every other in log {
     if other.string == entry.string { other.time <= entry.time }
+  }
+}
+
+pub spec fn is_hauled_after(log: [Entry], entry: Entry) -> Bool {
+  any other in log {
+    other.string == entry.string and other.event == :haul and other.time > entry.time
   }
 }
 
@@ -23,6 +61,12 @@ pub fn current_sets(log: [Entry], string_count: Size) -> List<Entry> {
   claim every entry in result { log.has(entry) and is_current_set(log, entry) }
   claim every entry in log {
     if is_current_set(log, entry) { result.has(entry) }
+  }
+
+  claim every entry in log {
+    if entry.event == :set and not is_hauled_after(log, entry) {
+      any set in result { set.string == entry.string }
+    }
   }
 
   claim every i in 0..result.size {
@@ -61,4 +105,4 @@ pub fn current_sets(log: [Entry], string_count: Size) -> List<Entry> {
 
 // A mistyped year would outrank every later entry for its string. The log's clock has no zone, so
 // it may honestly run ahead of `now`, but by less than a day.
-pub fn Entry.is_in_future(self, now: Moment) -> Bool { @time > now + 24h }
+pub fn WrittenEntry.is_in_future(self, now: Moment) -> Bool { @time > now + 24h }

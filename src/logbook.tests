@@ -28,5 +28,6 @@ test "the order of the log's rows doesn't matter" (rows: List<(Few, Few, Event)>
 }
 
 test "a log may run a day ahead of the computer's clock" {
-  expect not set(0, 1440).is_in_future(minute(0)) and set(0, 1441).is_in_future(minute(0))
+  entry = WrittenEntry { string: 0, time: minute(1440), has_seconds: false, event: :set }
+  expect not entry.is_in_future(minute(0)) and entry.is_in_future(minute(-1))
 }

@@ -6,6 +6,7 @@ import io
 import system
 import unicode
 import ./input
+import ./logbook
 import ./report
 import ./seabed { Laid }
 import ./sheets { Mistake }
@@ -61,9 +62,14 @@ fn run(options: Options, now: Moment) {
     every entry in entries { entry.time <= now + 24h }
   }
 
+  // That goes by the time as it's written too, which may be up to a minute after the recorded one.
+  claim before logbook.recorded(entries) {
+    every entry in entries { entry.time <= now + 24h }
+  }
+
   register = read_file(options.strings, text => input.read_strings(text))
   log = read_file(options.log, text => input.read_log(text, register, now))
-  water = seabed.in_water(register.strings, log)
+  water = seabed.in_water(register.strings, logbook.recorded(log))
   output = match options.command {
     :crossings => report.crossings(water)
     :order(name) => report.order(water, find_in_water(register, water, name))

@@ -11,6 +11,7 @@ type Spot = (Meter, Meter)
 // In order, and as a report prints them. Neighbors differ in each part of a date or a time, and a
 // later one often has smaller numbers in the parts after that.
 const times: List<Text> = [
+  "1969-12-31 23:59",
   "1969-12-31 23:59:59",
   "1970-01-01 00:00",
   "1999-12-31 23:59",
@@ -23,6 +24,7 @@ const times: List<Text> = [
   "2000-01-01 09:59",
   "2000-01-01 21:59",
   "2000-01-02 09:59",
+  "2000-01-02 09:59:30",
   "2000-01-31 09:00",
   "2000-02-29 08:00",
   "2000-03-01 07:00",
@@ -31,7 +33,7 @@ const times: List<Text> = [
 ]
 
 // One log uses four times in a row, starting at its era.
-type Era = Int where 0 <= it <= 13
+type Era = Int where 0 <= it <= 15
 type Tick = Int where 0 <= it <= 3
 
 // They aren't in alphabetical order, and one is the start of another.
@@ -111,20 +113,46 @@ fn strings_file(grounds: Grounds) -> Text {
   "string,owner,phone,bends\n{rows.join("")}"
 }
 
-fn log_file(grounds: Grounds) -> Text {
-  var rows = List<Text>(), rng = random.new(grounds.seed)
+data LogRow { tick: Tick, time: Text, string: Size, event: Text }
+
+// Some logs have seconds throughout, and others leave them out rarely, often or wherever they can.
+fn log_rows(grounds: Grounds) -> List<LogRow> {
+  var rows = List<LogRow>(), rng = random.new(grounds.seed)
+  eighths_by_hand = [0, 1, 4, 8][rng.below(4)]
   for i, gear in grounds.gear {
     for (when, event) in [(gear.sets.1, "set"), (gear.haul, "haul"), (some(gear.sets.0), "set")] {
       tick = when else continue
       var time = times[grounds.era + tick]
-      if time.count(":") == 1 and rng.below(2) == 0 { time += ":00" }
+      if time.count(":") == 1 and rng.below(8) >= eighths_by_hand { time += ":00" }
       if rng.below(2) == 0 { time = time.replace(" ", "T") }
-      rows.push("{time},{names[i]},{event}\n")
+      rows.push(LogRow { tick, time, string: i, event })
     }
   }
 
   rng.shuffle(edit rows)
+  rows
+}
+
+fn log_file(grounds: Grounds) -> Text {
+  rows = log_rows(grounds).map(row => "{row.time},{names[row.string]},{row.event}\n")
   "time,string,event\n{rows.join("")}"
+}
+
+// If any row gives just the date, hour and minute of this tick, the tick has that row's time.
+fn recorded_tick(grounds: Grounds, tick: Tick) -> Tick {
+  minute = times[grounds.era + tick][.."2000-01-01 00:00".size]
+  log_rows(grounds).first_where(row => row.time.replace("T", " ") == minute)?.tick else tick
+}
+
+fn recorded_gear(grounds: Grounds) -> List<Gear> {
+  grounds.gear.map(gear => Gear {
+    ..gear,
+    sets: (
+      recorded_tick(grounds, gear.sets.0),
+      gear.sets.1.map(tick => recorded_tick(grounds, tick)),
+    ),
+    haul: gear.haul.map(tick => recorded_tick(grounds, tick)),
+  })
 }
 
 fn on_grounds(grounds: Grounds, scene: fn()) {
@@ -153,7 +181,7 @@ fn table_of(heading: Rows, rows: Rows) -> Rows {
 const uncertain: Text = "UNCERTAIN: these have the same recorded time, so either may be on top."
 
 test "crossings matches the model" (grounds: Grounds) with scenarios {
-  all = grounds.gear
+  all = recorded_gear(grounds)
   var on_top: Rows = [], tied: Rows = []
   for i, upper in all {
     for j, lower in all {
@@ -180,7 +208,7 @@ test "crossings matches the model" (grounds: Grounds) with scenarios {
 }
 
 test "the order for each string matches the model" (grounds: Grounds) with scenarios {
-  all = grounds.gear
+  all = recorded_gear(grounds)
   on_grounds(
     grounds,
     () => for requested, name in names {
@@ -208,7 +236,7 @@ test "the order for each string matches the model" (grounds: Grounds) with scena
 }
 
 fn order_report(grounds: Grounds, requested: Size, order: [Size]) -> Rows {
-  all = grounds.gear
+  all = recorded_gear(grounds)
   sure = in_the_way(all, requested, least_lead: 1)
   ticks = Set.of(order.filter_map(string => down_since(all[string])))
   var steps: Rows = [], ties: Rows = []
@@ -261,7 +289,7 @@ test "check matches the model" (grounds: Grounds, proposed: Proposed) with scena
   for at, rope in proposed {
     file += "{names[at]},{bends(rope)}\n"
     var crossed = List<Text>(), met = List<Size>()
-    for i, gear in grounds.gear {
+    for i, gear in recorded_gear(grounds) {
       if down_since(gear) is not none and ropes_meet(gear.rope, rope) {
         crossed.push(label(grounds.gear, i))
       }

@@ -1,7 +1,7 @@
 // The strings that are in the water, and which of them lie on which.
 import unicode
 import ./lines { Line, lines_cross }
-import ./logbook { Entry, is_current_set }
+import ./logbook { Entry, WrittenEntry, is_current_set, is_surely_after }
 
 // A mark such as a ditto or a dash names nobody, and would make one owner of all who wrote it.
 pub type OwnerName = Text where has_letter_or_digit(it)
@@ -27,6 +27,13 @@ pub fn in_water(strings: [PotString], log: [Entry]) -> List<Laid> {
 
   claim every entry in log {
     if is_current_set(log, entry) { result.has(laid_by(strings, entry)) }
+  }
+
+  // Only a later haul takes a string out of the water.
+  claim every entry in log {
+    if entry.event == :set and not logbook.is_hauled_after(log, entry) {
+      any laid in result { laid.string == strings[entry.string] }
+    }
   }
 
   // No string is in the water twice, however often it was set.
@@ -151,4 +158,38 @@ pub proof fn reset_string_is_on_top(strings: [PotString], log: [Entry], reset: E
       or lies_on(laid_by(strings, reset), other)
         == lines_cross(strings[reset.string].line, other.string.line)
   }
+}
+
+// The harm of a guess: a string counts as the later one only if the log shows that it was, by a set
+// that's surely after each of the other's. Otherwise the two are tied, if they cross.
+pub proof fn later_string_is_never_guessed(
+  strings: [PotString],
+  log: [WrittenEntry],
+  upper: Laid,
+  lower: Laid,
+) {
+  require strings.all_distinct(string => string.name)
+  require every entry in log { entry.string < strings.size }
+
+  spec water = in_water(strings, logbook.recorded(log))
+
+  require water.has(upper), water.has(lower), upper.set_at > lower.set_at
+
+  claim any set in log {
+    set.event == :set and strings[set.string] == upper.string and every other in log {
+      if strings[other.string] == lower.string { is_surely_after(set, other) }
+    }
+  }
+}
+
+// Nor does a string count as ashore unless the log shows that it was hauled after each of its sets.
+pub proof fn haul_is_never_guessed(strings: [PotString], log: [WrittenEntry], set: WrittenEntry) {
+  require strings.all_distinct(string => string.name)
+  require every entry in log { entry.string < strings.size }
+  require log.has(set), set.event == :set
+  require every entry in log {
+    if entry.string == set.string and entry.event == :haul { not is_surely_after(entry, set) }
+  }
+
+  claim any laid in in_water(strings, logbook.recorded(log)) { laid.string == strings[set.string] }
 }
