@@ -1,7 +1,7 @@
 # Notes
 
 ## Open questions
-SPEC.md is silent on these. The first four can still hide a neighbor's line or call, and need the
+SPEC.md is silent on these. The first three can still hide a neighbor's line or call, and need the
 owner's decision. The rest have the answer that is least likely to lift a neighbor's line.
 
 - **What if an entry is dated in the future?** It's a mistake if it's more than 24 hours ahead of
@@ -11,10 +11,6 @@ owner's decision. The rest have the answer that is least likely to lift a neighb
   before the string's last haul, so the string counts as ashore. The alternative is to refuse a log
   whose sets and hauls don't alternate, or whose rows aren't in time order. Both are accepted now,
   as is a haul with no set before it.
-- **Is 06:30 the same recorded time as 06:30:20?** No, it's the start of its minute, so it's
-  earlier. If one boat logs seconds and another doesn't, the wrong string can be put on top, and a
-  reset at 06:30 after a haul at 06:30:20 leaves the string ashore. The alternative is to treat a
-  whole minute as one time.
 - **What if an owner isn't known?** A word such as "unknown" or "ditto" is taken as a name. Strings
   with the same word and the same phone have one owner, so one's order says nobody to call about the
   other. The alternative is a list of such words to refuse.
@@ -42,11 +38,18 @@ owner's decision. The rest have the answer that is least likely to lift a neighb
 3. Every crossing and overlap is found, and a near miss is never counted as one.
 4. A string that's reset lies above everything that was then in the water, and one that's hauled is
    in nobody's way.
-5. Crossing strings with the same recorded time are reported as uncertain, and never guessed.
+5. Crossing strings with the same recorded time are reported as uncertain, and never guessed. When
+   the log can't say which of two crossing strings was set later, I'm told that it's uncertain,
+   however their times were written.
 6. I'm told to call everyone else whose gear is on my list.
 7. A proposed line is called clear exactly when it crosses nothing in the water.
+8. A string that's hauled and reset within one minute is never counted as ashore because one of its
+   times lacks seconds.
 
 ## Other rules
+- An entry without seconds gives its minute one time even if its string has since been hauled or
+  reset. Such a time is printed without seconds, and so is one whose seconds are 00.
+- Whether an entry is in the future goes by its time as written, even if its minute has one time.
 - Any mistake in a file stops the run, with its line. That includes a blank cell in a needed column,
   a name that's listed twice, and a log entry for a string that isn't in the file of strings.
 - There is one file of strings and one log. Giving either option twice is refused.

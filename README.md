@@ -47,8 +47,11 @@ Each is CSV in UTF-8, with a header. Columns may come in any order, and others a
 - Bends are two or more points from one end to the other, each in whole meters east and north of an
   origin that everyone shares, from -1,000,000,000 to 1,000,000,000.
 - An event is `set` or `haul`. To reset a string, log another `set`. Rows may come in any order.
-- Times may have seconds. They have no zone, so keep them all by one clock, which shouldn't go back
-  in the fall. A time that's more than a day in the future is refused.
+- Times have no zone, so keep them all by one clock, which shouldn't go back in the fall. A time
+  that's more than a day in the future is refused.
+- Times may have seconds. If any entry has none, then every entry in that minute of that day has one
+  recorded time, whatever its string or event. So 06:30 is tied with 06:30:20, and ties that with
+  06:30:50. 06:30:00 has seconds, and 06:29:59 is always before 06:30.
 
 ## What's proved
 These hold for every input, starting from the values that were read.
@@ -57,9 +60,13 @@ These hold for every input, starting from the values that were read.
 - Two lines count as crossing exactly when they share a point, so a near miss never does.
 - No two strings have the same name, and a name finds its own string and no other.
 - No report rests on an entry that's more than 24 hours ahead of the clock's reading.
-- A string is in the water exactly when it has a set with nothing logged for it later. It's there
-  only once, and lies by that set's time. So a string that was hauled after its last set is gone,
-  and one that has just been reset is on top of every string it crosses.
+- An entry's recorded time is the start of its minute if any entry in that minute lacks seconds, and
+  is otherwise as written.
+- Going by recorded times, a string is in the water exactly when it has a set with nothing logged
+  for it later. It's there only once, and lies by that set's time. So a string that was hauled after
+  its last set is gone, and one that has just been reset is on top of every string it crosses.
+- Wherever in its minute a time without seconds really was, a string counts as later than another
+  only if it was set later, and one that was set counts as ashore only if it was hauled afterward.
 
 **Crossings**
 - Every pair that crosses is listed once, and no other, with the later string on top, or as
@@ -98,13 +105,14 @@ would stop the run: two about legs that meet, in src/places.stet, and two that a
 src/sheets.stet.
 
 ## What's only tested
-- **Reading the files,** by examples, and by writing generated rows untidily and reading them back.
-  Generated files with stray quotes and short rows have to be refused, or lose no row.
+- **Reading the files,** including whether a time has seconds, by examples, and by writing generated
+  rows untidily and reading them back. Generated files with stray quotes and short rows have to be
+  refused, or lose no row.
 - **Putting a report together and printing it,** which includes its wording, where each count goes
   in the first line, and turning lists into names. Each command's output is compared, line by line,
   with a separate model on generated grounds. Those have times that differ by anything from a
-  millisecond to years, a shuffled log, and owners who share a name or a phone. Every string is
-  asked for. Lists of more than six names are tested by one example.
+  millisecond to years, with and without seconds, a shuffled log, and owners who share a name or a
+  phone. Every string is asked for. Lists of more than six names are tested by one example.
 - **That no place is left out, and that an overlap is given in full.** The printed places are
   compared with exact fractions, on generated lines of every size.
 - **Reading the clock, accepting an entry up to a day ahead, the options, the exit codes and keeping

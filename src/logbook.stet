@@ -34,7 +34,16 @@ pub fn recorded(log: [WrittenEntry]) -> List<Entry> {
     result[i] == Entry { string: entry.string, time: recorded_time(log, entry), event: entry.event }
   }
 
-  log.map(entry => Entry { string: entry.string, time: entry.time, event: entry.event })
+  var whole_minutes = Set<Moment>()
+  for entry in log {
+    if not entry.has_seconds { whole_minutes.add(entry.time.round_down(1m)) }
+  }
+
+  log.map(entry => {
+    minute = entry.time.round_down(1m)
+    time = if whole_minutes.has(minute) { minute } else { entry.time }
+    Entry { string: entry.string, time, event: entry.event }
+  })
 }
 
 // Whether this entry is the set that put its string where it now lies: nothing was logged for that

@@ -27,6 +27,16 @@ test "the order of the log's rows doesn't matter" (rows: List<(Few, Few, Event)>
   expect current_sets(log, 3) == current_sets(log.reversed(), 3)
 }
 
+test "an entry without seconds gives one time to its own minute, and to no other" {
+  start = minute(each(-1, 0, 390))
+  by_hand = WrittenEntry { string: 0, time: start, has_seconds: false, event: each(Event.all) }
+  times = [start - 1ms, start, start + 59999ms, start + 61s, start + 24h + 20s]
+  plotted = times.map(time => WrittenEntry { string: 1, time, has_seconds: true, event: :set })
+  expect recorded(plotted).map(entry => entry.time) == times[..]
+  expect recorded(plotted + [by_hand]).map(entry => entry.time)
+    == [start - 1ms, start, start, start + 61s, start + 24h + 20s, start]
+}
+
 test "a log may run a day ahead of the computer's clock" {
   entry = WrittenEntry { string: 0, time: minute(1440), has_seconds: false, event: :set }
   expect not entry.is_in_future(minute(0)) and entry.is_in_future(minute(-1))

@@ -91,7 +91,7 @@ test "order counts what's sure apart from what depends on a tie" with scenarios 
       "log.csv",
       """
         time,string,event
-        2027-01-03 07:00,A1,set
+        2027-01-03 07:00:00,A1,set
         2027-01-03 07:00:20,B1,set
         2027-01-03 07:00:20,C1,set
         """,
@@ -433,6 +433,16 @@ test "each command takes an entry up to a day ahead, and refuses a later one" wi
     expect pots(command) == stops(
       1,
       `log.csv, line 3: "2027-03-02 09:01" is in the future (this computer's date is 2027-03-01)`,
+    )
+  })
+}
+
+test "an entry is in the future by its own seconds, even if its minute has one time"
+    with scenarios {
+  with_log(["2027-03-02 09:00,A1,set", "2027-03-02 09:00:50,B1,set"], () => {
+    expect pots("crossings") == stops(
+      1,
+      `log.csv, line 3: "2027-03-02 09:00:50" is in the future (this computer's date is 2027-03-01)`,
     )
   })
 }

@@ -39,3 +39,13 @@ expect_lines 199 '^Owner '
 pots check proposals.csv
 expect_lines $((count / 2)) '  clear$'
 expect_lines $((count / 2)) '  crosses S'
+
+# An entry without seconds in each minute of the last sets ties all of that minute's strings.
+awk -v count="$count" 'BEGIN {
+  for (i = 0; i < count; i += 60) printf "2020-01-01 %02d:%02d,S%d,haul\n", i / 3600, i / 60 % 60, i
+}' >> log.csv
+minutes=$(((count + 59) / 60))
+
+pots order S0
+expect_lines $((minutes - 1)) 'lies on'
+expect_lines 1 "^$minutes  *S0 .*requested; UNCERTAIN with S1$"
