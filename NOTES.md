@@ -1,35 +1,10 @@
 # Notes
 
 ## Open questions
-SPEC.md is silent on these. The first three can still hide a neighbor's line or call, and need the
-owner's decision. The rest have the answer that is least likely to lift a neighbor's line.
-
-- **What if an entry is dated in the future?** It's a mistake if it's more than 24 hours ahead of
-  the computer's clock in UTC. The log has no zone, so anything nearer counts as having happened,
-  even a haul that's only planned for tomorrow morning. Naming the log's zone would close that gap.
-- **What if a date is mistyped into the past?** It's believed. A set typed as last January falls
-  before the string's last haul, so the string counts as ashore. The alternative is to refuse a log
-  whose sets and hauls don't alternate, or whose rows aren't in time order. Both are accepted now,
-  as is a haul with no set before it.
-- **What if an owner isn't known?** A word such as "unknown" or "ditto" is taken as a name. Strings
-  with the same word and the same phone have one owner, so one's order says nobody to call about the
-  other. The alternative is a list of such words to refuse.
-- **Is a touch a crossing?** Yes. Lines that share even one point cross, as when one ends on the
-  other. Any gap at all, however small, is a near miss.
-- **What is the order when crossing strings have the same time?** Either may be on top, so both are
-  listed, with whatever lies on either. They share a step, which is marked uncertain.
-- **What if a string is set and hauled at the same recorded time?** It was hauled and reset, so it's
-  in the water, whichever row comes first.
-- **What if a string is set twice with no haul between?** That's a reset whose haul wasn't logged.
-- **What if a string is reset somewhere else?** A string has one list of bends, which is where it
-  lies now. Whoever moves it changes that list.
-- **Who is asking for a hauling order?** The requested string's owner, who is therefore not on the
-  list of people to call.
-- **What if a quoted cell runs over several lines?** Two ditto marks (`"`) in a column of notes make
-  one such cell, which hides the rows between them. So it's a mistake if two lines of the file that
-  it joins each have enough commas to be a row: three for strings, two for the log and one for
-  proposals. An honest note is refused too if its lines have that many, counting the commas between
-  the other cells on those lines. The alternative is to refuse every line break in a cell.
+- **Is 06:30:20 the same recorded time as 06:30:20.5?** No. In a minute whose entries all have
+  seconds, they count as written, so the first is earlier. If one plotter logs fractions and another
+  drops them, two sets within one second can be put in the wrong order, despite rule 5. The
+  alternative is to treat such a second as one time, as a minute is.
 
 ## Rules that must always hold
 1. I'm never told to haul a string before one that lies on top of it, and no such string is left
@@ -49,14 +24,30 @@ owner's decision. The rest have the answer that is least likely to lift a neighb
 ## Other rules
 - An entry without seconds gives its minute one time even if its string has since been hauled or
   reset. Such a time is printed without seconds, and so is one whose seconds are 00.
-- Whether an entry is in the future goes by its time as written, even if its minute has one time.
+- An entry is a mistake if it's more than 24 hours ahead of the computer's clock in UTC. That goes
+  by its time as written, even if its minute has one time. Anything nearer counts as done.
+- A date in the past is believed. Rows needn't be in time order, sets and hauls needn't alternate,
+  and a haul needs no set before it.
+- A set and a haul of one string at the same recorded time are a reset, so it's in the water,
+  whichever row comes first. A second set with no haul between is a reset too.
+- A string has one list of bends, which is where it lies now. Whoever moves it changes that list.
+- Lines that share even one point cross, as when one ends on the other. Any gap at all, however
+  small, is a near miss.
+- If crossing strings have the same recorded time, an order lists both, with whatever lies on
+  either. They share a step, which is marked uncertain.
+- An order is for the requested string's owner, who is therefore not on the list of people to call.
 - Any mistake in a file stops the run, with its line. That includes a blank cell in a needed column,
   a name that's listed twice, and a log entry for a string that isn't in the file of strings.
+- A quoted cell may run over several lines, but it's a mistake if two lines of the file that it
+  joins each have enough commas to be a row: three for strings, two for the log and one for
+  proposals. That keeps two ditto marks (`"`) from hiding the rows between them. An honest note is
+  refused too if its lines have that many, counting the commas between the other cells on them.
 - There is one file of strings and one log. Giving either option twice is refused.
 - Empty rows are skipped, even above the header. Only a needed column has to have a name of its own.
 - Names of strings and proposals, column names and events are matched whatever their case.
 - An owner is a name and a phone, as typed. If either differs, it's someone else, who gets a call.
-  The name needs a letter or a digit, so a ditto mark or a dash is a mistake.
+  The name needs a letter or a digit, so a ditto mark or a dash is a mistake. Any word is a name,
+  even "unknown" or "ditto".
 - A string with no set in the log is ashore.
 - A fraction of a second counts to the millisecond, and any more digits are dropped.
 - A string that crosses itself isn't reported.

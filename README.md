@@ -53,6 +53,20 @@ Each is CSV in UTF-8, with a header. Columns may come in any order, and others a
   recorded time, whatever its string or event. So 06:30 is tied with 06:30:20, and ties that with
   06:30:50. 06:30:00 has seconds, and 06:29:59 is always before 06:30.
 
+### If you keep the files
+`pots` can't tell these three from the truth, so they're up to you.
+
+- **Log only what has happened.** An entry up to a day ahead counts as done, so never log a planned
+  haul. Its string would count as ashore while it's still down, and a boat could be told that
+  nothing lies on the string under it.
+- **Check each date, above all the year in January.** Rows may come in any order, so a date that's
+  mistyped into the past is believed. A set typed with last year's date can fall before the string's
+  last haul, which leaves it counted as ashore, or put it under strings that it really lies on.
+  Either way a boat could lift it without a warning.
+- **Give each owner their own name or phone.** Owners with the same name and phone are one person,
+  even if the name is "unknown". An order for one of their strings still lists the others that are
+  in the way, but gives nobody to call about them.
+
 ## What's proved
 These hold for every input, starting from the values that were read.
 
