@@ -132,5 +132,6 @@ src/sheets.stet.
 - **Reading the clock, accepting an entry up to a day ahead, the options, the exit codes and keeping
   control codes off the terminal,** by examples.
 
-Time grows with the square of the number of strings. With 5,000 strings and 100,000 log entries, each
-command took under a second, and with ten times as many, up to 32 seconds and 84 MB.
+Time grows with the square of the number of strings. With 5,000 strings and 100,000 log entries,
+each command took under a second, and with ten times as many, up to 32 seconds and 86 MB. That rose
+to 106 MB when each entry had a minute of its own, without seconds.
