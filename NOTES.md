@@ -1,10 +1,10 @@
 # Notes
 
 ## Open questions
-- **Is 06:30:20 the same recorded time as 06:30:20.5?** No. In a minute whose entries all have
-  seconds, they count as written, so the first is earlier. If one plotter logs fractions and another
-  drops them, two sets within one second can be put in the wrong order, despite rule 5. The
-  alternative is to treat such a second as one time, as a minute is.
+- **How does an owner ask for a trip if both their name and their phone fit someone else too?** They
+  can't, until the file of strings tells them apart. That includes "Ann" and "ann" with one phone,
+  who are two owners, since an owner is a name and a phone as typed. The refusal shows both. The
+  alternative is to let OWNER give a name and a phone together.
 
 ## Rules that must always hold
 1. I'm never told to haul a string before one that lies on top of it, and no such string is left
@@ -20,6 +20,10 @@
 7. A proposed line is called clear exactly when it crosses nothing in the water.
 8. A string that's hauled and reset within one minute is never counted as ashore because one of its
    times lacks seconds.
+9. If I follow a trip, setting each string back where it was when I'm told to, I never lift a string
+   while another lies on it, once its ties are settled. That's so in whatever order I take the
+   piles, and if I skip some.
+10. No string is kept out of the water for a later step than that needs.
 
 ## Other rules
 - An entry without seconds gives its minute one time even if its string has since been hauled or
@@ -49,9 +53,20 @@
   The name needs a letter or a digit, so a ditto mark or a dash is a mistake. Any word is a name,
   even "unknown" or "ditto".
 - A string with no set in the log is ashore.
-- A fraction of a second counts to the millisecond, and any more digits are dropped.
+- A fraction of a second counts to the millisecond, and any more digits are dropped. In a minute
+  whose entries all have seconds, they count as written, so 06:30:20 is before 06:30:20.5.
 - A string that crosses itself isn't reported.
 - A crossing's place is rounded to the nearest meter, and an overlap is given leg by leg. Crossings
   that round to the same meter are given once, and one that rounds onto an overlap is left out.
 - Proposals that meet each other say so, and each is still clear if it crosses nothing in the water.
 - A proposal is compared with everything in the water, even a string of the same name.
+- A trip's OWNER is looked for among all the owners in the file of strings, even those with nothing
+  in the water. If it's one owner's name and another's phone, it fits both.
+- A trip lists, once each, the strings that `order` lists for any requested string. One is `maybe`
+  just when each of those orders that lists it marks it so.
+- Only listed strings link a pile. Piles are numbered in the order of their first requested string.
+- Within a pile the latest set comes first. Strings with one recorded time share a step, in the
+  order of the file of strings, whichever was requested. Two piles never share a step.
+- A `maybe` string counts like any other in a trip's piles, in when strings go back, and in the most
+  that are out of the water at once.
+- In a trip, the names within a cell and the people to call follow the table's order.
