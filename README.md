@@ -54,7 +54,7 @@ Each is CSV in UTF-8, with a header. Columns may come in any order, and others a
   06:30:50. 06:30:00 has seconds, and 06:29:59 is always before 06:30.
 
 ### If you keep the files
-`pots` can't tell these three from the truth, so they're up to you.
+`pots` can't tell these four from the truth, so they're up to you.
 
 - **Log only what has happened.** An entry up to a day ahead counts as done, so never log a planned
   haul. Its string would count as ashore while it's still down, and a boat could be told that
@@ -63,6 +63,9 @@ Each is CSV in UTF-8, with a header. Columns may come in any order, and others a
   mistyped into the past is believed. A set typed with last year's date can fall before the string's
   last haul, which leaves it counted as ashore, or put it under strings that it really lies on.
   Either way a boat could lift it without a warning.
+- **Log fractions of a second on every plotter, or on none.** 06:30:20 counts as before 06:30:20.5.
+  If one plotter logs fractions and another drops them, two sets within one second can be put in the
+  wrong order, with no `UNCERTAIN` to warn of it.
 - **Give each owner their own name or phone.** Owners with the same name and phone are one person,
   even if the name is "unknown". An order for one of their strings still lists the others that are
   in the way, but gives nobody to call about them.

@@ -203,6 +203,13 @@ test "a minute whose entries all have seconds keeps them, even if they're 00" wi
   })
 }
 
+test "a whole second is before its fractions" with scenarios {
+  with_log(["2027-01-04 06:30:20.5,B1,set", "2027-01-04 06:30:20,A1,set"], () => {
+    expect pots("order A1").stdout.starts_with("1 string must come up before A1 (Ann).\n")
+    expect pots("order B1").stdout.starts_with("Nothing lies on B1 (Bo).\n")
+  })
+}
+
 test "a haul without seconds ties the other strings that were set in its minute" with scenarios {
   log: List<Str> = [
     "2027-01-04 06:30:10,A1,set",
