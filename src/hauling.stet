@@ -13,31 +13,45 @@ pub spec fn is_free(water: [Laid], string: Size) -> Bool {
     and every other, laid in water { other == string or not blocks(laid, water[string], true) }
 }
 
-// Whether `pile` has the requested string, and everything that blocks any of its strings.
-spec fn is_complete(water: [Laid], requested: Size, counts_ties: Bool, pile: [Size]) -> Bool {
-  pile.has(requested) and every lower in pile {
+// Whether `list` has the requested string, and everything that blocks any of its strings.
+spec fn is_complete(water: [Laid], requested: Size, counts_ties: Bool, list: [Size]) -> Bool {
+  list.has(requested) and every lower in list {
     lower < water.size and every upper in 0..water.size {
-      if blocks(water[upper], water[lower], counts_ties) { pile.has(upper) }
+      if blocks(water[upper], water[lower], counts_ties) { list.has(upper) }
     }
   }
 }
 
-// Whether no complete pile can do without this string.
+// Whether no complete list can do without this string.
 spec fn is_needed(water: [Laid], requested: Size, counts_ties: Bool, string: Size) -> Bool {
-  every pile: List<Size> {
-    if is_complete(water, requested, counts_ties, pile) { pile.has(string) }
+  every list: List<Size> {
+    if is_complete(water, requested, counts_ties, list) { list.has(string) }
   }
 }
 
-// Whether this string was asked for, or blocks another in the pile.
-spec fn has_reason(
+spec fn is_needed_for_any(
   water: [Laid],
-  requested: Size,
+  requested: [Size],
   counts_ties: Bool,
-  pile: [Size],
   string: Size,
 ) -> Bool {
-  string == requested or any lower in pile {
+  any wanted in requested {
+    wanted < water.size
+      and string < water.size
+      and water[string].set_at >= water[wanted].set_at
+      and is_needed(water, wanted, counts_ties, string)
+  }
+}
+
+// Whether this string was asked for, or blocks another in the list.
+spec fn has_reason(
+  water: [Laid],
+  requested: [Size],
+  counts_ties: Bool,
+  list: [Size],
+  string: Size,
+) -> Bool {
+  requested.has(string) or any lower in list {
     string < water.size
       and lower < water.size
       and lower != string
@@ -45,76 +59,77 @@ spec fn has_reason(
   }
 }
 
-pub spec fn has_no_repeats(pile: [Size]) -> Bool {
-  every i in 0..pile.size {
-    every j in 0..i { pile[j] != pile[i] }
+pub spec fn has_no_repeats(list: [Size]) -> Bool {
+  every i in 0..list.size {
+    every j in 0..i { list[j] != list[i] }
   }
 }
 
-// Returns the requested string, then what blocks it, then what blocks those, and so on.
-fn pile_on(water: [Laid], requested: Size, counts_ties: Bool) -> List<Size> {
-  require requested < water.size
+// Whether these are some of the strings in the water, once each.
+pub spec fn is_selection(water: [Laid], strings: [Size]) -> Bool {
+  has_no_repeats(strings) and every string in strings { string < water.size }
+}
+
+// Returns the requested strings, then what blocks them, then what blocks those, and so on.
+pub fn with_blockers(water: [Laid], requested: [Size], counts_ties: Bool) -> List<Size> {
+  proved require is_selection(water, requested)
   claim terminates
-  claim result.size > 0 and result[0] == requested and has_no_repeats(result)
-  claim is_complete(water, requested, counts_ties, result)
-  claim every string in result { is_needed(water, requested, counts_ties, string) }
-  claim every string in result { water[string].set_at >= water[requested].set_at }
+  claim requested.is_prefix_of(result) and is_selection(water, result)
+  claim every wanted in requested { is_complete(water, wanted, counts_ties, result) }
+  claim every string in result { is_needed_for_any(water, requested, counts_ties, string) }
   claim every string in result { has_reason(water, requested, counts_ties, result, string) }
 
-  var pile: List<Size> = [requested], is_in_pile = List.filled(water.size, false), done = 0
-  is_in_pile[requested] = true
-  while done < pile.size {
-    invariant 0 <= done <= pile.size
-      and is_found_so_far(water, requested, counts_ties, pile, is_in_pile)
+  var list: List<Size> = copy requested, is_listed = List.filled(water.size, false), done = 0
+  for string in requested { is_listed[string] = true }
+  while done < list.size {
+    invariant 0 <= done <= list.size
+      and is_found_so_far(water, requested, counts_ties, list, is_listed)
 
     decreases water.size - done
 
     // Whatever blocks one of the first `done` strings has been found.
     invariant every i in 0..done {
       every upper in 0..water.size {
-        if blocks(water[upper], water[pile[i]], counts_ties) { is_in_pile[upper] }
+        if blocks(water[upper], water[list[i]], counts_ties) { is_listed[upper] }
       }
     }
 
-    proof pigeonhole_in_range(pile, string => string, 0, water.size)
-    lower = pile[done]
+    proof pigeonhole_in_range(list, string => string, 0, water.size)
+    lower = list[done]
     for upper in 0..water.size {
-      invariant done < pile.size
-        and pile[done] == lower
-        and is_found_so_far(water, requested, counts_ties, pile, is_in_pile)
+      invariant done < list.size
+        and list[done] == lower
+        and is_found_so_far(water, requested, counts_ties, list, is_listed)
 
-      if is_in_pile[upper] { continue }
+      if is_listed[upper] { continue }
       how = layer(water[upper], water[lower]) else continue
       if how == :on_top or counts_ties {
-        pile.push(upper)
-        is_in_pile[upper] = true
+        list.push(upper)
+        is_listed[upper] = true
       }
     }
 
     done += 1
   }
 
-  pile
+  list
 }
 
 spec fn is_found_so_far(
   water: [Laid],
-  requested: Size,
+  requested: [Size],
   counts_ties: Bool,
-  pile: [Size],
-  is_in_pile: [Bool],
+  list: [Size],
+  is_listed: [Bool],
 ) -> Bool {
-  requested < water.size
-    and pile.size > 0
-    and pile[0] == requested
-    and has_no_repeats(pile)
-    and is_in_pile.size == water.size
-    and (every string in 0..water.size { is_in_pile[string] == pile.has(string) })
-    and every string in pile {
+  requested.is_prefix_of(list)
+    and has_no_repeats(list)
+    and is_listed.size == water.size
+    and (every string in 0..water.size { is_listed[string] == list.has(string) })
+    and every string in list {
       string < water.size
-        and water[string].set_at >= water[requested].set_at
-        and is_needed(water, requested, counts_ties, string)
-        and has_reason(water, requested, counts_ties, pile, string)
+        and is_needed_for_any(water, requested, counts_ties, string)
+        and has_reason(water, requested, counts_ties, list, string)
     }
 }
 
@@ -126,7 +141,7 @@ pub fn order(water: [Laid], requested: Size) -> List<Size> {
   claim result.last() == requested and has_no_repeats(result)
   claim is_complete(water, requested, true, result)
   claim every string in result { is_needed(water, requested, true, string) }
-  claim every string in result { has_reason(water, requested, true, result, string) }
+  claim every string in result { has_reason(water, [requested], true, result, string) }
   claim every i in 0..result.size {
     every j in 0..i { water[result[j]].set_at >= water[result[i]].set_at }
   }
@@ -140,9 +155,9 @@ pub fn order(water: [Laid], requested: Size) -> List<Size> {
     }
   }
 
-  pile = pile_on(water, requested, counts_ties: true)
+  list = with_blockers(water, [requested], counts_ties: true)
   prove if is_free(water, requested) { is_complete(water, requested, true, [requested]) }
-  var strings = copy pile[1..]
+  var strings = copy list[1..]
   strings.sort_with((one, other) => water[one].set_at > water[other].set_at)
   strings.push(requested)
   strings
@@ -156,5 +171,18 @@ pub fn surely_needed(water: [Laid], requested: Size) -> List<Size> {
   claim is_complete(water, requested, false, result)
   claim every string in result { is_needed(water, requested, false, string) }
 
-  pile_on(water, requested, counts_ties: false)
+  with_blockers(water, [requested], counts_ties: false)
+}
+
+// One search for several strings finds just what their orders list between them.
+pub proof fn merges_the_orders(water: [Laid], requested: [Size], string: Size) {
+  require is_selection(water, requested)
+  require every wanted in requested {
+    order(water, wanted) returns _ and surely_needed(water, wanted) returns _
+  }
+
+  claim with_blockers(water, requested, true).has(string)
+    == any wanted in requested { order(water, wanted).has(string) }
+  claim with_blockers(water, requested, false).has(string)
+    == any wanted in requested { surely_needed(water, wanted).has(string) }
 }

@@ -16,3 +16,9 @@ test "a tie is listed, with whatever lies on it" {
   expect order([level(10, 1), upright(10, 1), level(20, 2)], 0) == [2, 1, 0]
   expect order([level(10, 1), upright(10, 1), level(20, 2)], 1) == [2, 0, 1]
 }
+
+test "what blocks several requested strings is found once, after them" {
+  water = [level(10, 1), level(20, 2), upright(10, 3), level(30, 3), upright(20, 0)]
+  expect with_blockers(water, [1, 0], counts_ties: true) == [1, 0, 2, 3]
+  expect with_blockers(water, [1, 0], counts_ties: false) == [1, 0, 2]
+}
