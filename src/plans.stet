@@ -67,17 +67,20 @@ pub fn plan(water: [Laid], requested: Size) -> List<Haul> {
 
   order = hauling.order(water, requested)
   sure = Set.of(hauling.surely_needed(water, requested))
-  steps = step_numbers(order.map(string => water[string].set_at))
-  List.filled_by(order.size, i => {
-    string = order[i]
-    Haul {
-      string,
-      step: steps[i],
-      is_sure: sure.has(string),
-      lies_on: strings_under(water, string, order),
-      tied_with: ties_of(water, string),
-    }
-  })
+  steps = step_numbers(order.map(string => Turn { pile: 1, set_at: water[string].set_at }))
+  List.filled_by(order.size, i => Haul(water, order, order[i], steps[i], sure.has(order[i])))
+}
+
+pub fn Haul.new(water: [Laid], order: [Size], string: Size, step: Int, is_sure: Bool) -> Haul {
+  proved require string < water.size, every other in order { other < water.size }
+
+  Haul {
+    string,
+    step,
+    is_sure,
+    lies_on: strings_under(water, string, order),
+    tied_with: ties_of(water, string),
+  }
 }
 
 fn strings_under(water: [Laid], string: Size, order: [Size]) -> List<Size> {
@@ -109,26 +112,33 @@ fn ties_of(water: [Laid], string: Size) -> List<Size> {
   ties
 }
 
-// Numbers times from 1, latest first, with one number for equal times.
-fn step_numbers(times: [Moment]) -> List<Int> {
-  proved require every i in 0..times.size {
-    every j in 0..i { times[j] >= times[i] }
+// What decides a string's step. An order for one string is all in one pile.
+pub data Turn { pile: Size, set_at: Moment }
+
+pub fn Turn.is_before(self, other: Turn) -> Bool {
+  @pile < other.pile or (@pile == other.pile and @set_at > other.set_at)
+}
+
+// Numbers turns from 1, with one number for equal turns.
+pub fn step_numbers(turns: [Turn]) -> List<Int> {
+  proved require every i in 0..turns.size {
+    every j in 0..i { not turns[i].is_before(turns[j]) }
   }
 
-  claim result.size == times.size
-  claim every i in 0..times.size {
-    every j in 0..times.size { (result[i] < result[j]) == (times[i] > times[j]) }
+  claim result.size == turns.size
+  claim every i in 0..turns.size {
+    every j in 0..turns.size { (result[i] < result[j]) == turns[i].is_before(turns[j]) }
   }
 
-  claim if times.size > 0 { result[0] == 1 }
-  claim every i in 1..times.size {
-    result[i] - result[i - 1] == if times[i] == times[i - 1] { 0 } else { 1 }
+  claim if turns.size > 0 { result[0] == 1 }
+  claim every i in 1..turns.size {
+    result[i] - result[i - 1] == if turns[i] == turns[i - 1] { 0 } else { 1 }
   }
 
   var steps = List<Int>()
-  for at, time in times {
+  for at, turn in turns {
     steps.push(
-      if at == 0 { 1 } else if time == times[at - 1] { steps[at - 1] } else { steps[at - 1] + 1 }
+      if at == 0 { 1 } else if turn == turns[at - 1] { steps[at - 1] } else { steps[at - 1] + 1 }
     )
   }
 
