@@ -145,13 +145,12 @@ pub fn step_numbers(turns: [Turn]) -> List<Int> {
   steps
 }
 
-// Returns the owners of the plan's strings, apart from the owner of the requested one.
-pub fn owners_to_call(water: [Laid], hauls: [Haul], requested: Size) -> List<Owner> {
-  require requested < water.size, every haul in hauls { haul.string < water.size }
+// Returns the owners of the plan's strings, apart from the one whose plan it is.
+pub fn owners_to_call(water: [Laid], hauls: [Haul], skipper: Owner) -> List<Owner> {
+  require every haul in hauls { haul.string < water.size }
   claim every owner: Owner {
     result.has(owner)
-      == (owner != water[requested].string.owner
-        and hauls.any(haul => water[haul.string].string.owner == owner))
+      == (owner != skipper and hauls.any(haul => water[haul.string].string.owner == owner))
   }
 
   claim result.all_distinct(owner => owner)
@@ -159,7 +158,7 @@ pub fn owners_to_call(water: [Laid], hauls: [Haul], requested: Size) -> List<Own
   var owners = List<Owner>()
   for haul in hauls {
     owner = water[haul.string].string.owner
-    if owner != water[requested].string.owner { owners.push_unique(owner) }
+    if owner != skipper { owners.push_unique(owner) }
   }
 
   owners

@@ -26,5 +26,6 @@ test "each other owner is called once, in hauling order" {
     upright(40, 5, "Cy"),
     upright(50, 0, "Di"),
   ]
-  expect owners_to_call(water, plan(water, 0), 0).map(owner => owner.name) == ["Cy", "Bo"]
+  ann = water[0].string.owner
+  expect owners_to_call(water, plan(water, 0), ann).map(owner => owner.name) == ["Cy", "Bo"]
 }

@@ -6,7 +6,7 @@ import ./hauling
 import ./places
 import ./plans { Haul }
 import ./proposals { Proposal, is_clear }
-import ./seabed { Laid, PotString }
+import ./seabed { Laid, Owner, PotString }
 
 pub fn crossings(water: [Laid]) -> Text {
   // The first line counts the strings in the water, and the pairs that cross, tied or not.
@@ -52,10 +52,14 @@ pub fn order(water: [Laid], requested: Size) -> Text {
   // The harm: a string is called free while another lies on it, or may.
   claim result.starts_with("Nothing lies on") == hauling.is_free(water, requested)
 
+  // The one who gets no call is the requested string's owner.
+  claim before call_rows(_, _, skipper) { skipper == water[requested].string.owner }
+
   hauls = plans.plan(water, requested)
   sure = hauls.count(haul => haul.string != requested and haul.is_sure)
   unsure = hauls.count(haul => not haul.is_sure)
-  calls = call_rows(water, hauls, requested)
+  rows =
+    hauls.map(haul => haul_cells(water, haul) + [why_text(water, haul, haul.string == requested)])
 
   // These steps aren't needed, but they make the proof several times as quick.
   prove sure == listed.count(string => string != requested and needed.has(string))
@@ -63,21 +67,8 @@ pub fn order(water: [Laid], requested: Size) -> Text {
   prove (sure == 0 and unsure == 0) == hauling.is_free(water, requested)
 
   order_summary(water[requested].string, sure, unsure)
-    + section(
-      "",
-      ["Step", "String", "Set", "Why"],
-      hauls.map(haul => step_row(water, haul, requested)),
-    )
-    + section(
-      uncertain_title + "Settle it between the owners before either is lifted.\n",
-      ["Step", "String", "String"],
-      tie_rows(water, hauls),
-    )
-    + if calls.is_empty() {
-      "\nNobody to call.\n"
-    } else {
-      section("", ["Call", "Phone", "About"], calls)
-    }
+    + section("", ["Step", "String", "Set", "Why"], rows)
+    + ties_and_calls(water, hauls, water[requested].string.owner)
 }
 
 fn order_summary(requested: PotString, sure: Int, unsure: Int) -> Text {
@@ -94,37 +85,48 @@ fn order_summary(requested: PotString, sure: Int, unsure: Int) -> Text {
   }
 }
 
-fn step_row(water: [Laid], haul: Haul, requested: Size) -> List<Text> {
+fn haul_cells(water: [Laid], haul: Haul) -> List<Text> {
+  proved require haul.is_about(water)
+
+  laid = water[haul.string]
+  ["{haul.step}", with_owner(laid.string), time_text(laid.set_at)]
+}
+
+fn why_text(water: [Laid], haul: Haul, is_requested: Bool) -> Text {
   proved require haul.is_about(water)
 
   var reasons = List<Text>()
-  if haul.string == requested { reasons.push("requested") }
+  if is_requested { reasons.push("requested") }
   if not haul.lies_on.is_empty() { reasons.push("lies on {names(water, haul.lies_on)}") }
   if not haul.tied_with.is_empty() {
     reasons.push("UNCERTAIN with {names(water, haul.tied_with)}")
   }
 
   why = reasons.join("; ")
-  laid = water[haul.string]
-  [
-    "{haul.step}",
-    with_owner(laid.string),
-    time_text(laid.set_at),
-    if haul.is_sure { why } else { "maybe: {why}" },
-  ]
+  if haul.is_sure { why } else { "maybe: {why}" }
 }
 
-fn call_rows(water: [Laid], hauls: [Haul], requested: Size) -> List<List<Text>> {
-  require requested < water.size, every haul in hauls { haul.string < water.size }
+fn ties_and_calls(water: [Laid], hauls: [Haul], skipper: Owner) -> Text {
+  proved require every haul in hauls { haul.is_about(water) }
+
+  title = uncertain_title + "Settle it between the owners before either is lifted.\n"
+  ties = section(title, ["Step", "String", "String"], tie_rows(water, hauls))
+  calls = call_rows(water, hauls, skipper)
+  if calls.is_empty() { return ties + "\nNobody to call.\n" }
+  ties + section("", ["Call", "Phone", "About"], calls)
+}
+
+fn call_rows(water: [Laid], hauls: [Haul], skipper: Owner) -> List<List<Text>> {
+  require every haul in hauls { haul.string < water.size }
 
   // Each person gets one row, with their own phone and their own strings.
-  spec owners = plans.owners_to_call(water, hauls, requested)
+  spec owners = plans.owners_to_call(water, hauls, skipper)
   claim result.size == owners.size
   claim every i, owner in owners {
     result[i] == [owner.name, owner.phone, names(water, plans.strings_of(owner, water, hauls))]
   }
 
-  plans.owners_to_call(water, hauls, requested).map(owner => {
+  plans.owners_to_call(water, hauls, skipper).map(owner => {
     row: List<Text> = [owner.name, owner.phone, names(water, plans.strings_of(owner, water, hauls))]
     row
   })
