@@ -1,0 +1,45 @@
+// Finds the owner that a trip is for, and their strings.
+import unicode
+import ./hauling { is_selection }
+import ./seabed { Laid, Owner, PotString }
+
+pub spec fn fits(owner: Owner, typed: Str) -> Bool {
+  unicode.name_key(owner.name) == unicode.name_key(typed) or owner.phone == typed
+}
+
+// Returns the owners who have this name, whatever its case, or this phone.
+pub fn fitting(strings: [PotString], typed: Str) -> List<Owner> {
+  claim every owner: Owner {
+    result.has(owner) == (fits(owner, typed) and strings.any(string => string.owner == owner))
+  }
+
+  claim result.all_distinct(owner => owner)
+
+  key = unicode.name_key(typed)
+  var found = List<Owner>()
+  for string in strings {
+    owner = string.owner
+    if unicode.name_key(owner.name) == key or owner.phone == typed { found.push_unique(owner) }
+  }
+
+  found
+}
+
+pub fn strings_in_water(owner: Owner, water: [Laid]) -> List<Size> {
+  claim is_selection(water, result)
+  claim every string, laid in water { result.has(string) == (laid.string.owner == owner) }
+
+  var found = List<Size>()
+  for string, laid in water {
+    if laid.string.owner == owner { found.push(string) }
+  }
+
+  found
+}
+
+pub fn names_ashore(owner: Owner, strings: [PotString], water: [Laid]) -> List<Text> {
+  in_water = Set.of(water.map(laid => laid.string.name))
+  strings
+    .filter(string => string.owner == owner and not in_water.has(string.name))
+    .map(string => string.name)
+}
