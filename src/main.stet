@@ -5,10 +5,12 @@ import cli
 import io
 import system
 import unicode
+import ./hauling { is_selection }
 import ./input
 import ./logbook
+import ./owners
 import ./report
-import ./seabed { Laid }
+import ./seabed { Laid, Owner, PotString }
 import ./sheets { Mistake }
 
 // Finds where pot strings lie across each other, and what order to haul them in.
@@ -21,6 +23,8 @@ data Options {
 type Command =
   | crossings            // list the strings that cross or overlap, and which is on top
   | order(string: Text)  // list what must come up before a string, and whom to call
+  // plan a trip for an owner, by name or phone, to haul all their strings or just those named
+  | trip(owner: Text, string: List<Text>)
   // say which lines cross nothing, from a CSV file with line and bends
   | check(proposals: cli.File)
 
@@ -56,6 +60,64 @@ fn find_in_water(register: input.Register, water: [Laid], name: Str) -> Size {
     else fail Failure.refused("the log says that \"{listed_name}\" isn't in the water")
 }
 
+fn find_owner(strings: [PotString], typed: Str) -> Owner {
+  // The harm: a trip is planned for one owner when another may have been meant.
+  claim if succeeds {
+    every string in strings { owners.fits(string.owner, typed) == (string.owner == result) }
+  }
+
+  claim succeeds == (owners.fitting(strings, typed).size == 1)
+
+  fitting = owners.fitting(strings, typed)
+  if fitting.is_empty() {
+    fail Failure.refused("no owner has the name or phone \"{typed}\"")
+  }
+
+  if fitting.size > 1 {
+    choices = fitting.map(owner => "{owner.name} ({owner.phone})")
+    fail Failure.refused("\"{typed}\" fits several owners: {choices.join(", ")}")
+  }
+
+  fitting[0]
+}
+
+fn find_each_in_water(register: input.Register, water: [Laid], names: [Text]) -> List<Size> {
+  proved require every laid in water { register.strings.has(laid.string) }
+  claim succeeds == every name in names {
+    any laid in water { is_named(laid, name) }
+  }
+
+  claim if succeeds {
+    is_selection(water, result)
+      and (every name in names {
+        any string in result { is_named(water[string], name) }
+      })
+      and every string in result {
+        any name in names { is_named(water[string], name) }
+      }
+  }
+
+  var strings = List<Size>()
+  for name in names { strings.push_unique(find_in_water(register, water, name)) }
+  strings
+}
+
+fn trip(register: input.Register, water: [Laid], typed_owner: Str, names: [Text]) -> Text {
+  proved require every laid in water { register.strings.has(laid.string) }
+
+  owner = find_owner(register.strings, typed_owner)
+  if not names.is_empty() {
+    return report.trip(water, owner, find_each_in_water(register, water, names), ashore: [])
+  }
+
+  requested = owners.strings_in_water(owner, water)
+  if requested.is_empty() {
+    fail Failure.refused("the log says that {owner.name} has no strings in the water")
+  }
+
+  report.trip(water, owner, requested, owners.names_ashore(owner, register.strings, water))
+}
+
 fn run(options: Options, now: Moment) {
   // The harm: a report rests on a set or a haul that hasn't happened yet by anybody's clock.
   claim before seabed.in_water(_, entries) {
@@ -73,6 +135,7 @@ fn run(options: Options, now: Moment) {
   output = match options.command {
     :crossings => report.crossings(water)
     :order(name) => report.order(water, find_in_water(register, water, name))
+    :trip(owner, names) => trip(register, water, owner, names)
     :check(file) => report.check(water, read_file(file, text => input.read_proposals(text)))
   }
 

@@ -341,6 +341,256 @@ test "order refuses a string that's unknown or ashore" with scenarios {
   })
 }
 
+fn with_files(strings: Str, log: Str, scene: fn()) {
+  with_example(() => {
+    write_file("strings.csv", strings)
+    write_file("log.csv", log)
+    scene()
+  })
+}
+
+const morning_strings = """
+  string,owner,phone,bends
+  A1,Ann,555-0101,0 0; 400 0
+  A2,Ann,555-0101,0 1000; 400 1000
+  A3,Ann,555-0101,0 200; 400 200
+  A4,Ann,555-0101,0 2000; 400 2000
+  A6,Ann,555-0101,0 3000; 400 3000
+  B1,Bo,555-0102,100 -100; 100 300
+  C1,Cara,555-0103,50 100; 150 100
+  D1,Dev,555-0104,300 -100; 300 1100
+  """
+
+const morning_log = """
+  time,string,event
+  2027-01-02 06:00,D1,set
+  2027-01-02 07:00,A4,set
+  2027-01-03 06:00,A1,set
+  2027-01-03 06:30,A2,set
+  2027-01-03 07:00,A3,set
+  2027-01-04 05:45,B1,set
+  2027-01-05 06:40,C1,set
+  2027-01-05 09:00,A4,haul
+  """
+
+test "a trip hauls all of an owner's strings, and names those ashore" with scenarios {
+  with_files(morning_strings, morning_log, () => {
+    expect pots("trip ann") == prints("""
+      Trip for Ann: 3 requested, 2 in the way, 0 maybe.
+      Most out of the water at once: 2.
+      Ashore: A4, A6.
+
+      Pile  Step  String     Set               Set back      Why
+      1     1     C1 (Cara)  2027-01-05 06:40  after step 2  lies on B1
+      1     2     B1 (Bo)    2027-01-04 05:45  after step 4  lies on A3, A1
+      1     3     A3 (Ann)   2027-01-03 07:00  at once       requested
+      1     4     A1 (Ann)   2027-01-03 06:00  at once       requested
+      2     5     A2 (Ann)   2027-01-03 06:30  at once       requested
+
+      Call  Phone     About
+      Cara  555-0103  C1
+      Bo    555-0102  B1
+      """)
+  })
+}
+
+test "a trip takes anybody's named strings, in order and once each" with scenarios {
+  with_files(morning_strings, morning_log, () => {
+    expect pots("trip Ann a2 B1 A2") == prints("""
+      Trip for Ann: 2 requested, 1 in the way, 0 maybe.
+      Most out of the water at once: 2.
+
+      Pile  Step  String     Set               Set back      Why
+      1     1     A2 (Ann)   2027-01-03 06:30  at once       requested
+      2     2     C1 (Cara)  2027-01-05 06:40  after step 3  lies on B1
+      2     3     B1 (Bo)    2027-01-04 05:45  at once       requested
+
+      Call  Phone     About
+      Cara  555-0103  C1
+      Bo    555-0102  B1
+      """)
+  })
+}
+
+test "a trip is refused for an unknown owner, or a string that isn't in the water" with scenarios {
+  with_files(morning_strings, morning_log, () => {
+    expect pots("trip Ann A1 A4") == stops(1, `the log says that "A4" isn't in the water`)
+    expect pots("trip Ann Z9 A1") == stops(1, `"Z9" isn't in the file of strings`)
+    expect pots(each("trip An", "trip An A1")) == stops(1, `no owner has the name or phone "An"`)
+    expect pots("trip").exit_code == 2
+  })
+}
+
+test "an owner with nothing in the water has to name a string" with scenarios {
+  with_files(morning_strings, morning_log, () => {
+    write_file("log.csv", "time,string,event\n2027-01-03 06:00,A1,set")
+    expect pots("trip bo") == stops(1, "the log says that Bo has no strings in the water")
+    expect pots("trip bo A1").stdout.ends_with("\nAnn   555-0101  A1\n")
+  })
+}
+
+const reset_strings = """
+  string,owner,phone,bends
+  A1,Ann,555-0101,0 0; 400 0
+  A2,Ann,555-0101,200 -100; 200 300
+  A3,Ann,555-0101,0 200; 400 200
+  B1,Bo,555-0102,0 301; 400 301
+  """
+
+const reset_log = """
+  time,string,event
+  2027-01-03 06:00,A1,set
+  2027-01-03 06:30,A2,set
+  2027-01-03 07:00,A3,set
+  2027-01-04 06:00,A2,haul
+  2027-01-04 06:20,A2,set
+  2027-01-05 06:00,B1,set
+  """
+
+test "a boat's own string waits for those under it" with scenarios {
+  with_files(reset_strings, reset_log, () => {
+    expect pots("trip Ann") == prints("""
+      Trip for Ann: 3 requested, 0 in the way, 0 maybe.
+      Most out of the water at once: 2.
+
+      Pile  Step  String    Set               Set back      Why
+      1     1     A2 (Ann)  2027-01-04 06:20  after step 3  requested; lies on A3, A1
+      1     2     A3 (Ann)  2027-01-03 07:00  at once       requested
+      1     3     A1 (Ann)  2027-01-03 06:00  at once       requested
+
+      Nobody to call.
+      """)
+  })
+}
+
+const tied_strings = """
+  string,owner,phone,bends
+  A1,Ann,555-0101,0 0; 400 0
+  B1,Bo,555-0102,200 -100; 200 300
+  C1,Cara,555-0103,100 100; 300 100
+  D1,Dev,555-0104,50 -50; 50 50
+  A2,Ann,555-0101,0 1000; 400 1000
+  A3,Ann,555-0101,0 250; 400 250
+  """
+
+const tied_log = """
+  time,string,event
+  2027-01-04 06:30:20,A1,set
+  2027-01-04 06:30,B1,set
+  2027-01-05 07:00,C1,set
+  2027-01-05 07:00,D1,set
+  2027-01-05 07:00,A2,set
+  2027-01-03 08:00,A3,set
+  """
+
+test "tied strings share a step, and go back after it" with scenarios {
+  with_files(tied_strings, tied_log, () => {
+    expect pots("trip Ann A1 A2") == prints("""
+      Trip for Ann: 2 requested, 1 in the way, 2 maybe.
+      Most out of the water at once: 4.
+
+      Pile  Step  String     Set               Set back      Why
+      1     1     C1 (Cara)  2027-01-05 07:00  after step 2  maybe: lies on B1
+      1     1     D1 (Dev)   2027-01-05 07:00  after step 2  lies on A1
+      1     2     A1 (Ann)   2027-01-04 06:30  after step 2  requested; UNCERTAIN with B1
+      1     2     B1 (Bo)    2027-01-04 06:30  after step 2  maybe: UNCERTAIN with A1
+      2     3     A2 (Ann)   2027-01-05 07:00  at once       requested
+
+      UNCERTAIN: these have the same recorded time, so either may be on top.
+      Settle it between the owners before either is lifted.
+      Step  String    String
+      2     A1 (Ann)  B1 (Bo)
+
+      Call  Phone     About
+      Cara  555-0103  C1
+      Dev   555-0104  D1
+      Bo    555-0102  B1
+      """)
+  })
+}
+
+test "a string isn't maybe if another requested string needs it" with scenarios {
+  with_files(tied_strings, tied_log, () => {
+    expect pots("trip Ann A1 A3") == prints("""
+      Trip for Ann: 2 requested, 3 in the way, 0 maybe.
+      Most out of the water at once: 4.
+
+      Pile  Step  String     Set               Set back      Why
+      1     1     C1 (Cara)  2027-01-05 07:00  after step 2  lies on B1
+      1     1     D1 (Dev)   2027-01-05 07:00  after step 2  lies on A1
+      1     2     A1 (Ann)   2027-01-04 06:30  after step 2  requested; UNCERTAIN with B1
+      1     2     B1 (Bo)    2027-01-04 06:30  after step 3  lies on A3; UNCERTAIN with A1
+      1     3     A3 (Ann)   2027-01-03 08:00  at once       requested
+
+      UNCERTAIN: these have the same recorded time, so either may be on top.
+      Settle it between the owners before either is lifted.
+      Step  String    String
+      2     A1 (Ann)  B1 (Bo)
+
+      Call  Phone     About
+      Cara  555-0103  C1
+      Dev   555-0104  D1
+      Bo    555-0102  B1
+      """)
+  })
+}
+
+const namesake_strings = """
+  string,owner,phone,bends
+  A1,Ann,555-0101,0 0; 400 0
+  N1,Ann,555-0199,200 -100; 200 100
+  """
+
+const namesake_log = """
+  time,string,event
+  2027-01-03 06:00,A1,set
+  2027-01-04 06:00,N1,set
+  """
+
+test "namesakes are told apart by phone" with scenarios {
+  with_files(namesake_strings, namesake_log, () => {
+    expect pots("trip Ann") == stops(1, `"Ann" fits several owners: Ann (555-0101), Ann (555-0199)`)
+    expect pots("trip 555-0101") == prints("""
+      Trip for Ann: 1 requested, 1 in the way, 0 maybe.
+      Most out of the water at once: 2.
+
+      Pile  Step  String    Set               Set back      Why
+      1     1     N1 (Ann)  2027-01-04 06:00  after step 2  lies on A1
+      1     2     A1 (Ann)  2027-01-03 06:00  at once       requested
+
+      Call  Phone     About
+      Ann   555-0199  N1
+      """)
+  })
+}
+
+test "a refusal gives every owner who fits, however many there are" with scenarios {
+  names = List<Text>.filled_by(2000, i => "Owner {i}")
+  rows = names.map(name => "{name},{name},555,0 0;1 1\n")
+  with_files("string,owner,phone,bends\n{rows.join("")}", "time,string,event", () => {
+    expect pots("trip 555")
+      == stops(1, "\"555\" fits several owners: {names.join(" (555), ")} (555)")
+  })
+}
+
+test "no line of a trip or its refusals passes on a color code" with scenarios {
+  red = "\u{1b}[31m"
+  strings =
+    "string,owner,phone,bends\nA,{red}A,1,0 0;1 1\n{red}B,{red}A,1,0 0;1 1\nC,{red}A,2,0 0;1 1"
+  with_files(strings, "time,string,event\n2027-01-03 07:00,A,set", () => {
+    outcome = pots(each("trip 1", "trip 2", "trip '{red}A'"))
+    output = outcome.stdout + outcome.stderr
+    expect output.contains("[31mA") and not output.contains("\u{1b}")
+  })
+}
+
+test "a line break in a name can't add a line to a trip" with scenarios {
+  strings = "string,owner,phone,bends\nA,\"A\nnn\",1,0 0;1 1\n\"B\n2\",\"A\nnn\",1,0 0;1 1"
+  with_files(strings, "time,string,event\n2027-01-03 07:00,A,set", () => {
+    expect pots("trip 1").stdout.cut_text("\n\n").0.lines().size == 3
+  })
+}
+
 // Gully passes within two meters of A1, and over where D2 lay before it was hauled.
 test "check says which proposed lines cross nothing" with scenarios {
   with_example(() => {

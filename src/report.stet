@@ -7,6 +7,7 @@ import ./places
 import ./plans { Haul }
 import ./proposals { Proposal, is_clear }
 import ./seabed { Laid, Owner, PotString }
+import ./trips { Stop }
 
 pub fn crossings(water: [Laid]) -> Text {
   // The first line counts the strings in the water, and the pairs that cross, tied or not.
@@ -83,6 +84,37 @@ fn order_summary(requested: PotString, sure: Int, unsure: Int) -> Text {
     (0, _) => "{unsure.with_noun("string", "strings")} may have to come up before {name}.\n"
     else => "{must}, and {unsure.with_commas()} more may have to.\n"
   }
+}
+
+pub fn trip(water: [Laid], owner: Owner, requested: [Size], ashore: [Text]) -> Text {
+  proved require hauling.is_selection(water, requested)
+  claim before call_rows(_, _, skipper) { skipper == owner }
+
+  stops = trips.plan(water, requested)
+  hauls = stops.map(stop => stop.haul)
+  in_the_way = hauls.count(haul => haul.is_sure and not requested.has(haul.string))
+  maybe = hauls.count(haul => not haul.is_sure)
+  counts = "{requested.size.with_commas()} requested, {in_the_way.with_commas()} in the way"
+  var summary = safe_line("Trip for {owner.name}: {counts}, {maybe.with_commas()} maybe.")
+  summary += "Most out of the water at once: {trips.most_out(stops).with_commas()}.\n"
+  if not ashore.is_empty() { summary += safe_line("Ashore: {ashore.join(", ")}.") }
+
+  rows = stops.map(stop => stop_row(water, stop, requested.has(stop.haul.string)))
+  summary
+    + section("", ["Pile", "Step", "String", "Set", "Set back", "Why"], rows)
+    + ties_and_calls(water, hauls, owner)
+}
+
+fn safe_line(text: Str) -> Text { "{printf.replace_control_chars(text)}\n" }
+
+fn stop_row(water: [Laid], stop: Stop, is_requested: Bool) -> List<Text> {
+  proved require stop.haul.is_about(water)
+
+  var row: List<Text> = ["{stop.pile}"]
+  row += haul_cells(water, stop.haul)
+  row.push(if stop.back_after is some(step) { "after step {step}" } else { "at once" })
+  row.push(why_text(water, stop.haul, is_requested))
+  row
 }
 
 fn haul_cells(water: [Laid], haul: Haul) -> List<Text> {
