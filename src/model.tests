@@ -243,31 +243,50 @@ fn order_report(grounds: Grounds, requested: Size, order: [Size]) -> Rows {
   for string in order {
     since = down_since(all[string]) else panic("it's in the water")
     step = "{ticks.count(tick => tick >= since)}"
-    under = order.filter(other => lead(all[string], all[other]) is some(gap) and gap > 0)
-    tied = order.sorted().filter(other => other != string and lead(all[string], all[other]) == 0)
-
-    var reasons = List<Text>()
-    if string == requested { reasons.push("requested") }
-    if under.size > 0 { reasons.push("lies on {listed(under)}") }
-    if tied.size > 0 { reasons.push("UNCERTAIN with {listed(tied)}") }
-    why = "{if sure.has(string) { "" } else { "maybe: " }}{reasons.join("; ")}"
-    steps.push([step, label(all, string), times[grounds.era + since], why])
-    for other in tied {
-      if string < other { ties.push([step, label(all, string), label(all, other)]) }
-    }
+    reason = why(all, string, order, string == requested, sure.has(string))
+    steps.push([step, label(all, string), times[grounds.era + since], reason])
+    ties += tie_rows(all, string, order, step)
   }
 
+  [[first_line(label(all, requested), must: sure.size - 1, may: order.size - sure.size)]]
+    + table_of([["Step", "String", "Set", "Why"]], steps)
+    + ending(all, order, ties, all[requested].owner)
+}
+
+fn tied_with(all: [Gear], string: Size, order: [Size]) -> List<Size> {
+  order.sorted().filter(other => other != string and lead(all[string], all[other]) == 0)
+}
+
+fn why(all: [Gear], string: Size, order: [Size], is_requested: Bool, is_sure: Bool) -> Text {
+  under = order.filter(other => lead(all[string], all[other]) is some(gap) and gap > 0)
+  tied = tied_with(all, string, order)
+
+  var reasons = List<Text>()
+  if is_requested { reasons.push("requested") }
+  if under.size > 0 { reasons.push("lies on {listed(under)}") }
+  if tied.size > 0 { reasons.push("UNCERTAIN with {listed(tied)}") }
+  "{if is_sure { "" } else { "maybe: " }}{reasons.join("; ")}"
+}
+
+fn tie_rows(all: [Gear], string: Size, order: [Size], step: Str) -> Rows {
+  var rows: Rows = []
+  for other in tied_with(all, string, order) {
+    if string < other { rows.push([step, label(all, string), label(all, other)]) }
+  }
+
+  rows
+}
+
+fn ending(all: [Gear], order: [Size], ties: Rows, skipper: Member) -> Rows {
   var calls: Rows = []
   for owner in Set.of(order.map(string => all[string].owner)) {
     theirs = order.filter(string => all[string].owner == owner)
-    if owner != all[requested].owner { calls.push([owner.called, owner.phone, listed(theirs)]) }
+    if owner != skipper { calls.push([owner.called, owner.phone, listed(theirs)]) }
   }
 
   settle: Text = "Settle it between the owners before either is lifted."
   nobody: Rows = [[], ["Nobody to call."]]
-  [[first_line(label(all, requested), must: sure.size - 1, may: order.size - sure.size)]]
-    + table_of([["Step", "String", "Set", "Why"]], steps)
-    + table_of([[uncertain], [settle], ["Step", "String", "String"]], ties)
+  table_of([[uncertain], [settle], ["Step", "String", "String"]], ties)
     + if calls.is_empty() { nobody } else { table_of([["Call", "Phone", "About"]], calls) }
 }
 
@@ -279,6 +298,130 @@ fn first_line(name: Str, must: Int, may: Int) -> Text {
 
   more: Text = if may > 0 { ", and {may} more may have to" } else { "" }
   "{counted(must, "string")} must come up before {name}{more}."
+}
+
+// `ask` is an owner's name or phone, and `named` may be empty or have repeats.
+data TripAsked { ask: Ask, named: Named }
+type Named = List<Position> where it.size <= 4
+type Position = Int where 0 <= it <= 5
+
+table Ask   | typed: Str {
+  ann_phone | "555-1"
+  other_ann | "555-3"
+  bo        | "bO"
+  cy        | "Cy"
+  anns      | "ann"
+  bos_boat  | "555-2"
+}
+
+// Returns the owner and the requested strings, or none if the trip has to be refused.
+fn understood(all: [Gear], asked: TripAsked) -> (Member, List<Size>)? {
+  typed = asked.ask.typed
+  [owner] = Set.of(all.map(gear => gear.owner))
+      .keys()
+      .filter(member => member.phone == typed or member.called.lower_ascii() == typed.lower_ascii())
+    else return none
+
+  var requested = Set<Size>.of(asked.named.map(string => Size(string))).keys()
+  if requested.any(string => down_since(all[string]) is none) { return none }
+  for string, gear in all {
+    if asked.named.is_empty() and gear.owner == owner and down_since(gear) is not none {
+      requested.push(string)
+    }
+  }
+
+  if requested.is_empty() { none } else { (owner, requested) }
+}
+
+fn trip_command(asked: TripAsked) -> Text {
+  "trip {asked.ask.typed} {asked.named.map(string => names[string].lower_ascii()).join(" ")}"
+}
+
+test "each owner's trips match the model" (grounds: Grounds, named: Named) with scenarios {
+  all = recorded_gear(grounds)
+  down = named.filter(string => down_since(all[string]) is not none)
+  on_grounds(
+    grounds,
+    () => for ask in Ask.all {
+      for strings in Set<List<Position>>.of([[], named, down]) {
+        asked = TripAsked { ask, named: strings }
+        if understood(all, asked) is some((owner, requested)) {
+          expect run(trip_command(asked))
+            == trip_report(grounds, owner, requested, strings.is_empty())
+        } else {
+          refusal = run_command("-s strings -l log {trip_command(asked)}")
+          expect refusal.exit_code == 1 and refusal.stdout == ""
+        }
+      }
+    },
+  )
+}
+
+fn crossed_by(all: [Gear], string: Size, among: [Size]) -> List<Size> {
+  among.filter(other => other != string and lead(all[string], all[other]) is not none)
+}
+
+data Step { pile: Int, tick: Tick, strings: List<Size> }
+
+fn trip_steps(all: [Gear], requested: [Size]) -> List<Step> {
+  var left = Set.of(requested.flat_map(string => in_the_way(all, string, 0).keys())).keys().sorted()
+  var steps = List<Step>(), pile = 0
+  for first in requested {
+    if not left.has(first) { continue }
+    pile += 1
+    var linked = Set<Size>.of([first])
+    for _ in all {
+      linked.extend(linked.keys().flat_map(string => crossed_by(all, string, left)))
+    }
+
+    for tick in reverse 0..4 {
+      strings = left.filter(string => linked.has(string) and down_since(all[string]) == tick)
+      if strings.size > 0 { steps.push(Step { pile, tick, strings }) }
+    }
+
+    left.retain(string => not linked.has(string))
+  }
+
+  steps
+}
+
+fn trip_report(grounds: Grounds, owner: Member, requested: [Size], is_whole: Bool) -> Rows {
+  all = recorded_gear(grounds)
+  steps = trip_steps(all, requested)
+  order = steps.flat_map(step => step.strings)
+  sure = Set.of(requested.flat_map(string => in_the_way(all, string, least_lead: 1).keys()))
+
+  // `deck` has, for each string that's out of the water, the last step that it's out for.
+  var rows: Rows = [], ties: Rows = [], deck = List<Int>(), most = 0
+  for at, step in steps {
+    number = at + 1
+    for string in step.strings {
+      crossed = crossed_by(all, string, order)
+      last = (steps.find_last_where(other => other.strings.any(s => crossed.has(s))) else -1) + 1
+      back: Text = if last < number { "at once" } else { "after step {last}" }
+      reason = why(all, string, order, requested.has(string), sure.has(string))
+      time = times[grounds.era + step.tick]
+      rows.push(["{step.pile}", "{number}", label(all, string), time, back, reason])
+      ties += tie_rows(all, string, order, "{number}")
+      deck.push(max(last, number))
+    }
+
+    most = max(most, deck.size)
+    deck.retain(last => last > number)
+  }
+
+  counts = "{requested.size} requested, {sure.size - requested.size} in the way"
+  var summary: Rows = [
+    ["Trip for {owner.called}: {counts}, {order.size - sure.size} maybe."],
+    ["Most out of the water at once: {most}."],
+  ]
+  ashore = List<Size>
+    .filled_by(all.size, string => string)
+    .filter(string => all[string].owner == owner and down_since(all[string]) is none)
+  if is_whole and ashore.size > 0 { summary.push(["Ashore: {listed(ashore)}."]) }
+  summary
+    + table_of([["Pile", "Step", "String", "Set", "Set back", "Why"]], rows)
+    + ending(all, order, ties, owner)
 }
 
 type Proposed = List<Rope> where it.size <= 6
