@@ -424,6 +424,78 @@ fn trip_report(grounds: Grounds, owner: Member, requested: [Size], is_whole: Boo
     + ending(all, order, ties, owner)
 }
 
+// A row of a trip's table, as a skipper reads it.
+data Told { pile: Int, step: Int, string: Size, back_after: Int? }
+
+fn told(cells: [Text]) -> Told? {
+  [pile, step, string, _, back, _] = cells else return none
+  Told {
+    pile: try pile.to_int(),
+    step: try step.to_int(),
+    string: try string_in(string),
+    back_after: back.trim_prefix("after step ").to_int(),
+  }
+}
+
+// Hauls these rows in turn, and returns whether each was free when it was lifted. Of two strings
+// that cross, the one that's later in `bottom_up` is on top.
+fn goes_safely(all: [Gear], take bottom_up: List<Size>, rows: [Told]) -> Bool {
+  for step in rows.chunks_by(row => row.step) {
+    for row in step {
+      at = bottom_up.find(row.string) else panic("it's in the water")
+      if crossed_by(all, row.string, bottom_up[at..]).size > 0 { return false }
+      _ = bottom_up.remove(at)
+      if row.back_after is none { bottom_up.push(row.string) }
+    }
+
+    bottom_up += rows.filter(row => row.back_after == step[0].step).map(row => row.string)
+  }
+
+  expect rows.all(row => bottom_up.has(row.string))
+  true
+}
+
+// This goes by what's printed alone, and knows none of the rules for planning a trip.
+test "a trip is safe with any piles in any order, and isn't if a string goes back sooner" (
+  grounds: Grounds,
+) with scenarios {
+  all = recorded_gear(grounds)
+  var rng = random.new(grounds.seed)
+  var bottom_up = List<Size>.filled_by(all.size, string => string)
+  bottom_up.retain(string => down_since(all[string]) is not none)
+  on_grounds(
+    grounds,
+    () => for count in 1..=bottom_up.size {
+      rng.shuffle(edit bottom_up)
+      named = bottom_up[..count].map(string => names[string])
+      var rows = run("trip Di {named.join(" ")}").filter_map(cells => told(cells))
+      expect bottom_up[..count].all(string => rows.any(row => row.string == string))
+
+      // Chance settles the ties, and within a step the upper string comes first.
+      rng.shuffle(edit bottom_up)
+      bottom_up.sort_by(string => down_since(all[string]) else panic("it's in the water"))
+      rows.sort_by(row => (row.step, -(bottom_up.find(row.string) else panic("it's in the water"))))
+
+      var piles = Set.of(rows.map(row => row.pile)).keys()
+      rng.shuffle(edit piles)
+      for skipped in 0..piles.size {
+        taken = piles[skipped..].flat_map(pile => rows.filter(row => row.pile == pile))
+        expect goes_safely(all, bottom_up, taken)
+      }
+
+      for at, row in rows {
+        last = row.back_after else continue
+        var hasty = copy rows
+        hasty[at].back_after = if last > row.step { last - 1 } else { none }
+
+        // With a tie, only the string that turns out to be on top had to wait.
+        is_under = crossed_by(all, row.string, rows[at..].map(later => later.string)).is_empty()
+        expect goes_safely(all, bottom_up, hasty) == (last == row.step and is_under)
+      }
+    },
+  )
+}
+
 type Proposed = List<Rope> where it.size <= 6
 
 // The proposals have the same names as the strings, which mustn't matter.
