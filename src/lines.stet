@@ -45,7 +45,9 @@ pub fn Line.crosses(self, other: Line) -> Bool {
   }
 
   @bounds.overlaps(other.bounds) and @legs.any(ours => {
-    Bounds.of(ours).overlaps(other.bounds) and other.legs.any(theirs => ours.meets(theirs))
+    near = Bounds.of(ours)
+    near.overlaps(other.bounds)
+      and other.legs.any(theirs => near.overlaps(Bounds.of(theirs)) and ours.meets(theirs))
   })
 }
 

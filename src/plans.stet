@@ -71,15 +71,16 @@ pub fn plan(water: [Laid], requested: Size) -> List<Haul> {
   List.filled_by(order.size, i => Haul(water, order, order[i], steps[i], sure.has(order[i])))
 }
 
-pub fn Haul.new(water: [Laid], order: [Size], string: Size, step: Int, is_sure: Bool) -> Haul {
-  proved require string < water.size, every other in order { other < water.size }
+// `among` has all of the plan's strings that this one may cross, in the plan's order.
+pub fn Haul.new(water: [Laid], among: [Size], string: Size, step: Int, is_sure: Bool) -> Haul {
+  proved require string < water.size, every other in among { other < water.size }
 
   Haul {
     string,
     step,
     is_sure,
-    lies_on: strings_under(water, string, order),
-    tied_with: ties_of(water, string),
+    lies_on: strings_under(water, string, among),
+    tied_with: ties_of(water, string, among),
   }
 }
 
@@ -94,21 +95,22 @@ fn strings_under(water: [Laid], string: Size, order: [Size]) -> List<Size> {
   order.filter(other => layer(water[string], water[other]) == :on_top)
 }
 
-fn ties_of(water: [Laid], string: Size) -> List<Size> {
-  require string < water.size
+fn ties_of(water: [Laid], string: Size, among: [Size]) -> List<Size> {
+  proved require string < water.size, every other in among { other < water.size }
   claim every other: Size {
     result.has(other)
-      == (other < water.size and other != string and is_tied_with(water[string], water[other]))
+      == (among.has(other) and other != string and is_tied_with(water[string], water[other]))
   }
 
-  claim has_no_repeats(result)
+  claim if has_no_repeats(among) { has_no_repeats(result) }
 
-  var ties = List<Size>()
-  for other, laid in water {
-    if other == string or laid.set_at != water[string].set_at { continue }
-    if layer(water[string], laid) == :uncertain { ties.push(other) }
-  }
+  var ties = among.filter(other => {
+    other != string
+      and water[other].set_at == water[string].set_at
+      and layer(water[string], water[other]) == :uncertain
+  })
 
+  ties.sort()
   ties
 }
 

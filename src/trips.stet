@@ -63,7 +63,11 @@ fn hauls_in_turn(water: [Laid], listed: [Size], sure: Set<Size>, pile_of: [Size]
 
   order = in_turn(water, listed, pile_of)
   steps = plans.step_numbers(order.map(string => turn(water, pile_of, string)))
-  List.filled_by(order.size, i => Haul(water, order, order[i], steps[i], sure.has(order[i])))
+  List.filled_by(order.size, i => {
+    string = order[i]
+    pile = order.filter(other => pile_of[other] == pile_of[string])
+    Haul(water, pile, string, steps[i], sure.has(string))
+  })
 }
 
 fn steps_by_string(hauls: [Haul], string_count: Size) -> List<Int> {

@@ -36,6 +36,12 @@ expect_lines 1 "^1  *S$((count - 1)) "
 expect_lines 1 "^$count  *S0 .*requested"
 expect_lines 199 '^Owner '
 
+pots trip 'Owner 0'
+expect_lines $((count - 1)) 'after step .*lies on'
+expect_lines 1 "^1  *$count  *S0 .*at once  *requested$"
+expect_lines 1 '^Most out of the water at once: 2\.$'
+expect_lines 199 '^Owner '
+
 pots check proposals.csv
 expect_lines $((count / 2)) '  clear$'
 expect_lines $((count / 2)) '  crosses S'
@@ -49,3 +55,17 @@ minutes=$(((count + 59) / 60))
 pots order S0
 expect_lines $((minutes - 1)) 'lies on'
 expect_lines 1 "^$minutes  *S0 .*requested; UNCERTAIN with S1$"
+
+# One owner's strings, all set at one time in slanting lanes, so that each pair has to be compared.
+awk -v count="$count" 'BEGIN {
+  print "string,owner,phone,bends" > "strings.csv"
+  print "time,string,event" > "log.csv"
+  for (i = 0; i < count; i++) {
+    printf "S%d,Ann,555,%d 0;%d 10000;%d 20100\n", i, i, i + 10000, i + 20000 > "strings.csv"
+    printf "2020-01-01 06:00,S%d,set\n", i > "log.csv"
+  }
+}'
+
+pots trip Ann
+expect_lines "$count" 'at once  *requested$'
+expect_lines 1 "^$count  *$count  *S$((count - 1)) "
