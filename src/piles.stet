@@ -47,7 +47,19 @@ pub fn numbers(water: [Laid], listed: [Size]) -> List<Size> {
   }
 
   var piles = List<Size>.filled(water.size, 0), count = 0
-  for first in listed {
+  for at, first in listed {
+    invariant keeps_together(water, listed, piles) and counts_up(listed[..at], piles)
+    invariant 0 <= count <= at and every pile in piles { pile <= count }
+    invariant every pile in 1..=count {
+      any j in 0..at { piles[listed[j]] == pile }
+    }
+
+    invariant every one in listed {
+      every other in listed {
+        if piles[one] != 0 and piles[one] == piles[other] { are_linked(water, listed, one, other) }
+      }
+    }
+
     if piles[first] != 0 { continue }
     count += 1
     spread(water, listed, first, count, edit piles)
@@ -58,13 +70,43 @@ pub fn numbers(water: [Laid], listed: [Size]) -> List<Size> {
 
 // Gives this number to `first` and to each string that's linked to it.
 fn spread(water: [Laid], listed: [Size], first: Size, number: Size, edit piles: List<Size>) {
-  proved require is_selection(water, listed), listed.has(first), piles.size == water.size
+  proved require is_selection(water, listed), listed.has(first)
+  proved require keeps_together(water, listed, piles), piles[first] == 0
+  proved require every pile in piles { pile < number }
+  claim keeps_together(water, listed, piles) and piles[first] == number
+  claim every string in 0..water.size {
+    piles[string] == (old piles)[string]
+      or ((old piles)[string] == 0
+        and piles[string] == number
+        and are_linked(water, listed, first, string))
+  }
 
   var found: List<Size> = [first], done = 0
   piles[first] = number
   while done < found.size {
-    line = water[found[done]].string.line
-    for other in listed {
+    invariant 0 <= done <= found.size and found.size > 0 and found[0] == first
+    invariant is_marked(water, listed, found, number, old piles, piles)
+    invariant every i in 0..done {
+      every other in listed {
+        if cross(water, found[i], other) { piles[other] != 0 }
+      }
+    }
+
+    string = found[done]
+    line = water[string].string.line
+    for at, other in listed {
+      invariant done < found.size and found[done] == string and found[0] == first
+      invariant is_marked(water, listed, found, number, old piles, piles)
+      invariant every i in 0..done {
+        every near in listed {
+          if cross(water, found[i], near) { piles[near] != 0 }
+        }
+      }
+
+      invariant every near in listed[..at] {
+        if cross(water, string, near) { piles[near] != 0 }
+      }
+
       if piles[other] == 0 and line.crosses(water[other].string.line) {
         piles[other] = number
         found.push(other)
@@ -72,5 +114,36 @@ fn spread(water: [Laid], listed: [Size], first: Size, number: Size, edit piles: 
     }
 
     done += 1
+  }
+
+  proof crossings_are_mutual(water)
+}
+
+// Whether the found strings are linked to the first of them, and they alone have got the number.
+spec fn is_marked(
+  water: [Laid],
+  listed: [Size],
+  found: [Size],
+  number: Size,
+  before: [Size],
+  piles: [Size],
+) -> Bool {
+  piles.size == water.size
+    and before.size == water.size
+    and (every string in 0..water.size {
+      piles[string] == if found.has(string) { number } else { before[string] }
+    })
+    and every string in found {
+      listed.has(string) and are_linked(water, listed, found[0], string) and before[string] == 0
+    }
+}
+
+pub proof fn crossings_are_mutual(water: [Laid]) {
+  claim every one in 0..water.size {
+    every other in 0..water.size {
+      if cross(water, one, other) { cross(water, other, one) }
+    }
+  } by {
+    lines.crossing_is_mutual(water[one].string.line, water[other].string.line)
   }
 }

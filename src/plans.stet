@@ -1,5 +1,6 @@
 // A hauling order as a skipper gets it: numbered steps, the reason for each, and whom to call.
 import ./hauling { has_no_repeats }
+import ./lines
 import ./seabed { Laid, Owner, is_tied_with, layer, lies_on }
 
 // One string to haul. `lies_on` and `tied_with` are other strings of the same plan.
@@ -66,6 +67,21 @@ pub fn plan(water: [Laid], requested: Size) -> List<Haul> {
   }
 
   order = hauling.order(water, requested)
+  prove every string in order {
+    every other in 0..water.size {
+      if is_tied_with(water[string], water[other]) { order.has(other) }
+    }
+  } by {
+    lines.crossing_is_mutual(water[string].string.line, water[other].string.line)
+  }
+
+  prove every string in order {
+    string == requested or any other in order {
+      lies_on(water[string], water[other])
+        or (other != string and is_tied_with(water[string], water[other]))
+    }
+  }
+
   sure = Set.of(hauling.surely_needed(water, requested))
   steps = step_numbers(order.map(string => Turn { pile: 1, set_at: water[string].set_at }))
   List.filled_by(order.size, i => Haul(water, order, order[i], steps[i], sure.has(order[i])))
@@ -74,6 +90,20 @@ pub fn plan(water: [Laid], requested: Size) -> List<Haul> {
 // `among` has all of the plan's strings that this one may cross, in the plan's order.
 pub fn Haul.new(water: [Laid], among: [Size], string: Size, step: Int, is_sure: Bool) -> Haul {
   proved require string < water.size, every other in among { other < water.size }
+  claim result.string == string and result.step == step and result.is_sure == is_sure
+  claim result.is_about(water)
+  claim if has_no_repeats(among) {
+    has_no_repeats(result.lies_on) and has_no_repeats(result.tied_with)
+  }
+
+  claim every other: Size {
+    result.lies_on.has(other) == (among.has(other) and lies_on(water[string], water[other]))
+  }
+
+  claim every other: Size {
+    result.tied_with.has(other)
+      == (among.has(other) and other != string and is_tied_with(water[string], water[other]))
+  }
 
   Haul {
     string,
