@@ -1,4 +1,6 @@
 // A boat's whole trip: the orders for several strings as one list, pile by pile.
+part proofs/trips
+
 import ./hauling { has_no_repeats, is_selection, with_blockers }
 import ./piles { cross, keeps_together }
 import ./plans { Haul, Turn }
@@ -63,6 +65,18 @@ pub fn plan(water: [Laid], requested: [Size]) -> List<Stop> {
 
   claim every stop in result { stop.pile == piles.numbers(water, needed)[stop.haul.string] }
 
+  claim every one in result {
+    every other in result {
+      if cross(water, one.haul.string, other.haul.string) { one.pile == other.pile }
+    }
+  }
+
+  // The harm: a requested string is left off, or one that lies on a listed string, or may.
+  claim has_all_blockers(water, needed) and every string in requested { needed.has(string) }
+  claim every string: Size {
+    needed.has(string) == any stop in result { stop.haul.string == string }
+  }
+
   // A pile is finished before the next, and within it the latest set comes first.
   claim every one in result {
     every other in result {
@@ -90,6 +104,10 @@ pub fn plan(water: [Laid], requested: [Size]) -> List<Stop> {
 
   stops = with_set_backs(water, listed, hauls, pile_of)
   prove stops.map(stop => stop.haul.string) == hauls.map(haul => haul.string)
+  prove every string in listed {
+    any stop in stops { stop.haul.string == string }
+  }
+
   stops
 }
 
