@@ -14,7 +14,7 @@ pub spec fn is_free(water: [Laid], string: Size) -> Bool {
 }
 
 // Whether `list` has the requested string, and everything that blocks any of its strings.
-spec fn is_complete(water: [Laid], requested: Size, counts_ties: Bool, list: [Size]) -> Bool {
+pub spec fn is_complete(water: [Laid], requested: Size, counts_ties: Bool, list: [Size]) -> Bool {
   list.has(requested) and every lower in list {
     lower < water.size and every upper in 0..water.size {
       if blocks(water[upper], water[lower], counts_ties) { list.has(upper) }

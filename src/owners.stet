@@ -26,7 +26,7 @@ pub fn fitting(strings: [PotString], typed: Str) -> List<Owner> {
 }
 
 pub fn strings_in_water(owner: Owner, water: [Laid]) -> List<Size> {
-  claim is_selection(water, result)
+  claim is_selection(water, result) and every i in 1..result.size { result[i - 1] < result[i] }
   claim every string, laid in water { result.has(string) == (laid.string.owner == owner) }
 
   var found = List<Size>()
@@ -38,6 +38,12 @@ pub fn strings_in_water(owner: Owner, water: [Laid]) -> List<Size> {
 }
 
 pub fn names_ashore(owner: Owner, strings: [PotString], water: [Laid]) -> List<Text> {
+  claim every name: Text {
+    result.has(name)
+      == (strings.any(string => string.name == name and string.owner == owner)
+        and not water.any(laid => laid.string.name == name))
+  }
+
   in_water = Set.of(water.map(laid => laid.string.name))
   strings
     .filter(string => string.owner == owner and not in_water.has(string.name))

@@ -1,5 +1,5 @@
 // Sorts a trip's strings into piles, each of which can be hauled without touching the others.
-import ./hauling { is_selection }
+import ./hauling { is_selection, with_blockers }
 import ./lines { lines_cross }
 import ./seabed { Laid }
 
@@ -145,5 +145,36 @@ pub proof fn crossings_are_mutual(water: [Laid]) {
     }
   } by {
     lines.crossing_is_mutual(water[one].string.line, water[other].string.line)
+  }
+}
+
+// Each of a trip's piles has a requested string, and they count up in the order of the first ones.
+pub proof fn follow_the_request(
+  water: [Laid],
+  requested: [Size],
+  listed: [Size],
+  piles: [Size],
+  string: Size,
+) {
+  require is_selection(water, requested)
+  require listed == with_blockers(water, requested, true), listed.has(string)
+  require piles == numbers(water, listed)
+
+  claim counts_up(requested, piles)
+  claim any wanted in requested { piles[wanted] == piles[string] }
+
+  others = listed.filter(other => piles[other] != piles[string])
+  prove every other: Size {
+    others.has(other) == (listed.has(other) and piles[other] != piles[string])
+  }
+
+  prove every lower in others {
+    every upper in listed {
+      if lines_cross(water[upper].string.line, water[lower].string.line) { others.has(upper) }
+    }
+  }
+
+  prove every wanted in requested {
+    piles[wanted] == piles[string] or hauling.is_complete(water, wanted, true, others)
   }
 }
