@@ -114,6 +114,7 @@ fn meeting_place(a: Leg, b: Leg) -> Place {
 
   // Both ends passed `has` for both legs, so they're on both.
   prove is_on_both(a, b, from) and is_on_both(a, b, to) by {
+    // This is the same step for each end and each leg.
     geometry.has_is_exact(a, from)
     geometry.has_is_exact(a, to)
     geometry.has_is_exact(b, from)

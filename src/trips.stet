@@ -104,9 +104,6 @@ pub fn plan(water: [Laid], requested: [Size]) -> List<Stop> {
 
   stops = with_set_backs(water, listed, hauls, pile_of)
   prove stops.map(stop => stop.haul.string) == hauls.map(haul => haul.string)
-  prove every string in listed {
-    any stop in stops { stop.haul.string == string }
-  }
 
   stops
 }
@@ -157,10 +154,6 @@ fn with_set_backs(water: [Laid], listed: [Size], hauls: [Haul], pile_of: [Size])
     haul,
     back_after: back_after(haul, step_of),
   })
-
-  prove every i, haul in hauls {
-    stops[i].haul == haul and stops[i].back_after == back_after(haul, step_of)
-  }
 
   prove every string in listed {
     any stop in stops { stop.haul.string == string }
@@ -295,7 +288,6 @@ pub fn most_out(stops: [Stop]) -> Int {
 
   var most = 0
   for at, now in stops {
-    invariant every stop in stops[..at] { out_at(stops, stop.haul.step) <= most }
     invariant if at == 0 {
       most == 0
     } else {

@@ -74,6 +74,7 @@ proof fn parallel_legs(a: Leg, b: Leg, parts: Parts) {
     and cross(b, Leg { from: b.from, to: a.from }) == 0
     and cross(b, Leg { from: b.from, to: a.to }) == 0
 
+  // The shared point is within both legs on each axis.
   ranges_overlap(a.from.x, a.to.x, b.from.x, b.to.x, parts)
   ranges_overlap(a.from.y, a.to.y, b.from.y, b.to.y, parts)
 
