@@ -2,7 +2,7 @@
 
 `pots` finds where strings of pots lie across each other, taking the one that was set later to be on
 top. It says what must come up before a string can be hauled, whom to call, and which proposed lines
-cross nothing. It only reads the files that you name.
+cross nothing. It can also plan a boat's whole trip. It only reads the files that you name.
 
 ## Running it
 `stet build -o tmp/pots` builds it. Then try the files in example/:
@@ -30,9 +30,48 @@ Strings with the same recorded time share a step, and can come up in any order u
 have to settle it. A string marked `maybe` is in the way only if such a tie turns out that way.
 `order A2` shows both.
 
-It exits with 0 for a report, even an uncertain one, 1 for a mistake in a file or a string that
-isn't in the water, 2 for a wrong option or a file that can't be read, and 3 if output was lost (141
-if a pipe was closed).
+It exits with 0 for a report, even an uncertain one, 1 for a mistake in a file, a string that isn't
+in the water or a trip that's refused, 2 for a wrong option or a file that can't be read, and 3 if
+output was lost (141 if a pipe was closed).
+
+### A whole trip
+`trip OWNER` requests all of an owner's strings in the water. `trip OWNER STRING...` requests just
+those named, which may be anybody's. OWNER is a name, whatever its case, or a phone as it's typed in
+the file. A trip is refused if that fits nobody or several owners, if a named string isn't in the
+water, or if there's nothing to request.
+
+    tmp/pots -s example/strings.csv -l example/log.csv trip Ann
+
+That prints:
+
+    Trip for Ann: 2 requested, 3 in the way, 1 maybe.
+    Most out of the water at once: 3.
+
+    Pile  Step  String     Set               Set back      Why
+    1     1     C1 (Cara)  2027-01-05 06:40  after step 3  lies on B1
+    1     2     C2 (Cara)  2027-01-04 08:10  after step 4  lies on A1
+    1     3     B1 (Bo)    2027-01-04 05:45  after step 4  lies on A1
+    1     4     A1 (Ann)   2027-01-03 07:00  at once       requested
+    2     5     A2 (Ann)   2027-01-06 07:15  after step 5  requested; UNCERTAIN with D1
+    2     5     D1 (Dev)   2027-01-06 07:15  after step 5  maybe: UNCERTAIN with A2
+
+    UNCERTAIN: these have the same recorded time, so either may be on top.
+    Settle it between the owners before either is lifted.
+    Step  String    String
+    5     A2 (Ann)  D1 (Dev)
+
+    Call  Phone     About
+    Cara  555-0103  C1, C2
+    Bo    555-0102  B1
+    Dev   555-0104  D1
+
+A pile is the listed strings that cross each other, directly or through other listed strings. You
+can take the piles in any order, or skip some. Keep a string out of the water until its `Set back`
+step is done, or it would lie on one that has yet to come up. If you name no strings and some of
+yours are ashore, a third line such as `Ashore: A4, A6.` lists them, to help you spot a wrong log.
+
+**A trip's sets and hauls still have to be logged,** for your neighbors' strings too. `pots` writes
+nothing, and a string that's set back lies on top of all that it crosses.
 
 ## The files
 Each is CSV in UTF-8, with a header. Columns may come in any order, and others are ignored.
@@ -106,6 +145,26 @@ These hold for every input, starting from the values that were read.
 - The people to call are exactly the owners of the order's strings, apart from the requested one's
   owner. Each gets one row, with their phone and exactly their own strings of the order.
 
+**A trip**
+- OWNER is accepted exactly when it fits one owner, and the named strings exactly when they're all in
+  the water. Each lookup finds just what it should: the named strings, once each, the owner's strings
+  in the water, in the file's order, and their strings ashore.
+- The list has just what the requested strings' orders have, once each. A string is `maybe` just
+  when none of those orders is sure of it.
+- Two listed strings are in one pile exactly when crossings link them through listed strings. Piles
+  count from 1, in the order of their first requested string.
+- Steps count from 1 with no gaps, pile by pile, with the latest set first. A pile's strings with
+  one time share a step, in the file's order. Each string names, once each, exactly the listed
+  strings that it lies on and those that it's tied with.
+- A boat that follows the steps, lifts the upper string of each tie first, and sets no string back
+  before it's told to, never lifts a string while another lies on it. That's so however the ties
+  turn out, for any of the piles, in any order, so long as the log is right.
+- A string waits for a step only if it crosses another string that comes up in that step.
+- The most out of the water at once is the most, at any step, of that step's strings and those
+  still waiting.
+- The people to call are exactly the owners of the listed strings, apart from OWNER. Each gets one
+  row, with their phone and exactly their own listed strings.
+
 **Proposals**
 - A proposed line is given exactly the strings in the water that it would cross, and the other
   proposals that it would meet, once each. If two meet, each names the other.
@@ -130,11 +189,20 @@ src/sheets.stet.
   with a separate model on generated grounds. Those have times that differ by anything from a
   millisecond to years, with and without seconds, a shuffled log, and owners who share a name or a
   phone. Every string is asked for. Lists of more than six names are tested by one example.
+- **Putting a trip together:** which lookup it uses, the order of the named strings and of the names
+  in a line or a cell, the first line's three counts, and when `Ashore` is shown. Whole trips and
+  refusals are compared with the same model. Another test follows the printed table on a model
+  seabed, with piles shuffled and skipped, and checks that setting a string back sooner does harm.
 - **That no place is left out, and that an overlap is given in full.** The printed places are
   compared with exact fractions, on generated lines of every size.
 - **Reading the clock, accepting an entry up to a day ahead, the options, the exit codes and keeping
   control codes off the terminal,** by examples.
 
 Time grows with the square of the number of strings. With 5,000 strings and 100,000 log entries,
-each command took under a second, and with ten times as many, up to 32 seconds and 86 MB. That rose
-to 106 MB when each entry had a minute of its own, without seconds.
+each command took under a second, and with ten times as many, up to 33 seconds and 86 MB, or for a
+trip 51 seconds and 93 MB. The 86 MB rose to 106 when each entry had a minute of its own, without
+seconds.
+
+A trip for 5,000 scattered strings of 11 bends took 0.4 seconds. With all of them side by side in
+slanting lanes it took 3, and 12 if they were also one pile with one recorded time. A grid of 2,500
+across 2,500 took 1 second, or 5 seconds and 1.5 GB if each of its six million crossings was a tie.
