@@ -1,10 +1,11 @@
 # Notes
 
 ## Open questions
-- **How does an owner ask for a trip if both their name and their phone fit someone else too?** They
-  can't, until the file of strings tells them apart. That includes "Ann" and "ann" with one phone,
-  who are two owners, since an owner is a name and a phone as typed. The refusal shows both. The
-  alternative is to let OWNER give a name and a phone together.
+- **What if a string that's left is in the way of one that's still requested?** The ticket doesn't
+  say. Hauling it would break rule 11, and hauling from under it would break rules 1 and 9, so the
+  trip is refused, even if only a tie puts it in the way. The refusal names the requested strings
+  that it holds down, so that the skipper can leave those too. The alternative is to drop them from
+  the trip, and say so in the report.
 
 ## Rules that must always hold
 1. I'm never told to haul a string before one that lies on top of it, and no such string is left
@@ -24,6 +25,8 @@
    while another lies on it, once its ties are settled. That's so in whatever order I take the
    piles, and if I skip some.
 10. No string is kept out of the water for a later step than that needs.
+11. A trip never tells me to haul a string that I asked to leave.
+12. I'm never sent to a neighbor's string only for the sake of one that I left.
 
 ## Other rules
 - An entry without seconds gives its minute one time even if its string has since been hauled or
@@ -62,6 +65,8 @@
 - A proposal is compared with everything in the water, even a string of the same name.
 - A trip's OWNER is looked for among all the owners in the file of strings, even those with nothing
   in the water. If it's one owner's name and another's phone, it fits both.
+- An owner whose name and phone each fit someone else too can't ask for a trip until the file of
+  strings tells them apart. That includes "Ann" and "ann" with one phone.
 - A trip lists, once each, the strings that `order` lists for any requested string. One is `maybe`
   just when each of those orders that lists it marks it so.
 - Only listed strings link a pile. Piles are numbered in the order of their first requested string.
@@ -70,3 +75,7 @@
 - A `maybe` string counts like any other in a trip's piles, in when strings go back, and in the most
   that are out of the water at once.
 - In a trip, the names within a cell and the people to call follow the table's order.
+- A string that's left isn't requested, so it's in no count and has no say in the piles' order.
+  It may lie under strings that come up, and doesn't link their piles.
+- A refusal is about one string to leave: the first typed that wouldn't have been requested, or else
+  the first in the file of strings that's in the way.
