@@ -107,7 +107,9 @@ Each is CSV in UTF-8, with a header. Columns may come in any order, and others a
   wrong order, with no `UNCERTAIN` to warn of it.
 - **Give each owner their own name or phone.** Owners with the same name and phone are one person,
   even if the name is "unknown". An order for one of their strings still lists the others that are
-  in the way, but gives nobody to call about them.
+  in the way, but gives nobody to call about them. And an owner whose name and phone each fit
+  someone else too can't ask for a trip until the file tells them apart. That includes "Ann" and
+  "ann" with one phone, who count as two owners.
 
 ## What's proved
 These hold for every input, starting from the values that were read.

@@ -564,6 +564,19 @@ test "namesakes are told apart by phone" with scenarios {
   })
 }
 
+test "an owner whose name and phone both fit others has no trip until the file is changed"
+    with scenarios {
+  strings = namesake_strings.replace("N1,Ann,555-0199", "N1,ann,555-0101")
+  with_files(strings, namesake_log, () => {
+    typed = each("Ann", "ann", "555-0101")
+    expect pots("trip {typed}")
+      == stops(1, "\"{typed}\" fits several owners: Ann (555-0101), ann (555-0101)")
+
+    write_file("strings.csv", strings.replace("N1,ann", "N1,Ann Lee"))
+    expect pots("trip Ann").stdout.starts_with("Trip for Ann: 1 requested, 1 in the way")
+  })
+}
+
 test "a refusal gives every owner who fits, however many there are" with scenarios {
   names = List<Text>.filled_by(2000, i => "Owner {i}")
   rows = names.map(name => "{name},{name},555,0 0;1 1\n")
