@@ -12,6 +12,7 @@ import ./owners
 import ./report
 import ./seabed { Laid, Owner, PotString }
 import ./sheets { Mistake }
+import ./soaking
 
 // Finds where pot strings lie across each other, and what order to haul them in.
 data Options {
@@ -24,13 +25,19 @@ type Command =
   | crossings            // list the strings that cross or overlap, and which is on top
   | order(string: Text)  // list what must come up before a string, and whom to call
   // plan a trip for an owner, by name or phone, to haul all their strings or just those named
-  | trip(owner: Text, string: List<Text>)
+  | trip(owner: Text, string: List<Text>, TripOptions)
   // say which lines cross nothing, from a CSV file with line and bends
   | check(proposals: cli.File)
+
+data TripOptions {
+  leave: List<Text>,  // a string to leave on the bottom to soak
+}
 
 Options is cli.Cli {
   strings as "-s --strings FILE", log as "-l --log FILE", command as "COMMAND"
 }
+
+TripOptions is cli.Cli { leave as "--leave STRING" }
 
 // Each one holds the message for the user.
 type Failure = refused(Text) | read_failed(Text) | write_failed(Text)
@@ -102,20 +109,64 @@ fn find_each_in_water(register: input.Register, water: [Laid], names: [Text]) ->
   strings
 }
 
-fn trip(register: input.Register, water: [Laid], typed_owner: Str, names: [Text]) -> Text {
+// Returns the strings to leave, in the order of the file.
+fn find_left(register: input.Register, water: [Laid], asked: [Size], names: [Text]) -> List<Size> {
+  proved require every laid in water { register.strings.has(laid.string) }
+
+  var left = List<Size>()
+  for name in names {
+    string = find_in_water(register, water, name)
+    if not asked.has(string) {
+      fail Failure.refused(
+        "\"{water[string].string.name}\" can't be left, as this trip doesn't request it"
+      )
+    }
+
+    left.push_unique(string)
+  }
+
+  left.sorted()
+}
+
+// Returns the strings that are still requested. If a left one is in their way, the boat would have
+// to lift either it or a string from under it, so there's no trip.
+fn without_left(water: [Laid], asked: [Size], left: [Size]) -> List<Size> {
+  proved require is_selection(water, asked)
+
+  requested = asked.filter(string => not left.has(string))
+  if requested.is_empty() {
+    fail Failure.refused("every string is left to soak, so nothing remains to request")
+  }
+
+  if soaking.first_in_the_way(water, left, requested) is some(string) {
+    fail Failure.refused(report.why_not_left(water, string, requested))
+  }
+
+  requested
+}
+
+fn trip(
+  register: input.Register,
+  water: [Laid],
+  typed_owner: Str,
+  names: [Text],
+  names_to_leave: [Text],
+) -> Text {
   proved require every laid in water { register.strings.has(laid.string) }
 
   owner = find_owner(register.strings, typed_owner)
-  if not names.is_empty() {
-    return report.trip(water, owner, find_each_in_water(register, water, names), ashore: [])
+  (asked, ashore) = if names.is_empty() {
+    (owners.strings_in_water(owner, water), owners.names_ashore(owner, register.strings, water))
+  } else {
+    (find_each_in_water(register, water, names), List<Text>())
   }
 
-  requested = owners.strings_in_water(owner, water)
-  if requested.is_empty() {
+  left = find_left(register, water, asked, names_to_leave)
+  if asked.is_empty() {
     fail Failure.refused("the log says that {owner.name} has no strings in the water")
   }
 
-  report.trip(water, owner, requested, owners.names_ashore(owner, register.strings, water))
+  report.trip(water, owner, without_left(water, asked, left), ashore, left)
 }
 
 fn run(options: Options, now: Moment) {
@@ -135,7 +186,7 @@ fn run(options: Options, now: Moment) {
   output = match options.command {
     :crossings => report.crossings(water)
     :order(name) => report.order(water, find_in_water(register, water, name))
-    :trip(owner, names) => trip(register, water, owner, names)
+    :trip(owner, names, trip_options) => trip(register, water, owner, names, trip_options.leave)
     :check(file) => report.check(water, read_file(file, text => input.read_proposals(text)))
   }
 

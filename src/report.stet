@@ -7,6 +7,7 @@ import ./places
 import ./plans { Haul }
 import ./proposals { Proposal, is_clear }
 import ./seabed { Laid, Owner, PotString }
+import ./soaking
 import ./trips { Stop }
 
 pub fn crossings(water: [Laid]) -> Text {
@@ -86,8 +87,8 @@ fn order_summary(requested: PotString, sure: Int, unsure: Int) -> Text {
   }
 }
 
-pub fn trip(water: [Laid], owner: Owner, requested: [Size], ashore: [Text]) -> Text {
-  proved require hauling.is_selection(water, requested)
+pub fn trip(water: [Laid], owner: Owner, requested: [Size], ashore: [Text], left: [Size]) -> Text {
+  proved require hauling.is_selection(water, requested), hauling.is_selection(water, left)
   claim before call_rows(_, _, skipper) { skipper == owner }
 
   stops = trips.plan(water, requested)
@@ -98,11 +99,29 @@ pub fn trip(water: [Laid], owner: Owner, requested: [Size], ashore: [Text]) -> T
   var summary = safe_line("Trip for {owner.name}: {counts}, {maybe.with_commas()} maybe.")
   summary += "Most out of the water at once: {trips.most_out(stops).with_commas()}.\n"
   if not ashore.is_empty() { summary += safe_line("Ashore: {ashore.join(", ")}.") }
+  if not left.is_empty() { summary += safe_line("Left to soak: {names(water, left)}.") }
 
   rows = stops.map(stop => stop_row(water, stop, requested.has(stop.haul.string)))
   summary
     + section("", ["Pile", "Step", "String", "Set", "Set back", "Why"], rows)
     + ties_and_calls(water, hauls, owner)
+}
+
+// The refusal for a left string that's in the way. It names the strings to leave along with it.
+pub fn why_not_left(water: [Laid], left: Size, requested: [Size]) -> Text {
+  proved require left < water.size, hauling.is_selection(water, requested)
+
+  sure = soaking.held_down(water, left, requested, counts_ties: false)
+  unsure = soaking.held_down(water, left, requested, counts_ties: true)
+    .filter(string => not sure.has(string))
+
+  var reasons = List<Text>()
+  if not sure.is_empty() { reasons.push("must come up before {names(water, sure)}") }
+  if not unsure.is_empty() {
+    reasons.push("may have to come up before {names(water, unsure)} (a tie makes that UNCERTAIN)")
+  }
+
+  "\"{water[left].string.name}\" can't be left, as it {reasons.join(", and ")}"
 }
 
 fn safe_line(text: Str) -> Text { "{printf.replace_control_chars(text)}\n" }
