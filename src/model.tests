@@ -1,7 +1,7 @@
 // Compares what the commands print with a slow model of SPEC.md, which calls none of their code.
 // The grounds are small and each has few times, so that touches, overlaps and ties are common.
 import random
-import server/scenarios { run_command, write_file }
+import server/scenarios { CommandResult, run_command, write_file }
 import ./chart { expect_places, legs_meet }
 import ./main as command
 
@@ -300,8 +300,8 @@ fn first_line(name: Str, must: Int, may: Int) -> Text {
   "{counted(must, "string")} must come up before {name}{more}."
 }
 
-// `ask` is an owner's name or phone, and `named` may be empty or have repeats.
-data TripAsked { ask: Ask, named: Named }
+// `ask` is an owner's name or phone, and each list may be empty or have repeats.
+data TripAsked { ask: Ask, named: List<Position>, leave: List<Position> = [] }
 type Named = List<Position> where it.size <= 4
 type Position = Int where 0 <= it <= 5
 
@@ -330,11 +330,52 @@ fn understood(all: [Gear], asked: TripAsked) -> (Member, List<Size>)? {
     }
   }
 
+  if not asked.leave.all(string => requested.has(string)) { return none }
+  requested.retain(string => not asked.leave.any(left => left == string))
   if requested.is_empty() { none } else { (owner, requested) }
 }
 
 fn trip_command(asked: TripAsked) -> Text {
-  "trip {asked.ask.typed} {asked.named.map(string => names[string].lower_ascii()).join(" ")}"
+  named = asked.named.map(string => names[string].lower_ascii())
+  options = asked.leave.map(string => "--leave {names[string].lower_ascii()}")
+  "trip {asked.ask.typed} {(named + options).join(" ")}"
+}
+
+fn left_strings(asked: TripAsked) -> List<Size> {
+  Set<Size>.of(asked.leave.map(string => Size(string))).keys().sorted()
+}
+
+// Returns the refusal if a left string would have to come up, or might.
+fn held_down_refusal(all: [Gear], requested: [Size], left: [Size]) -> Text? {
+  upper =
+    try left.first_where(string => requested.any(lower => in_the_way(all, lower, 0).has(string)))
+  must = requested.filter(lower => in_the_way(all, lower, least_lead: 1).has(upper))
+  may = requested.filter(lower => in_the_way(all, lower, 0).has(upper) and not must.has(lower))
+
+  var message = "pots: \"{names[upper]}\" can't be left, as it "
+  if must.size > 0 { message += "must come up before {listed(must)}" }
+  if must.size > 0 and may.size > 0 { message += ", and " }
+  if may.size > 0 {
+    message += "may have to come up before {listed(may)} (a tie makes that UNCERTAIN)"
+  }
+
+  "{message}\n"
+}
+
+fn expect_trip(grounds: Grounds, asked: TripAsked) {
+  all = recorded_gear(grounds)
+  (owner, requested) = understood(all, asked) else {
+    refusal = run_command("-s strings -l log {trip_command(asked)}")
+    expect refusal.exit_code == 1 and refusal.stdout == ""
+    return
+  }
+
+  if held_down_refusal(all, requested, left_strings(asked)) is some(stderr) {
+    expect run_command("-s strings -l log {trip_command(asked)}")
+      == CommandResult { exit_code: 1, stderr }
+  } else {
+    expect run(trip_command(asked)) == trip_report(grounds, owner, requested, asked)
+  }
 }
 
 test "each owner's trips match the model" (grounds: Grounds, named: Named) with scenarios {
@@ -344,14 +385,29 @@ test "each owner's trips match the model" (grounds: Grounds, named: Named) with 
     grounds,
     () => for ask in Ask.all {
       for strings in Set<List<Position>>.of([[], named, down]) {
-        asked = TripAsked { ask, named: strings }
-        if understood(all, asked) is some((owner, requested)) {
-          expect run(trip_command(asked))
-            == trip_report(grounds, owner, requested, strings.is_empty())
-        } else {
-          refusal = run_command("-s strings -l log {trip_command(asked)}")
-          expect refusal.exit_code == 1 and refusal.stdout == ""
-        }
+        expect_trip(grounds, TripAsked { ask, named: strings })
+      }
+    },
+  )
+}
+
+test "trips that leave strings match the model" (grounds: Grounds, ask: Ask, leave: Named)
+    with scenarios {
+  all = recorded_gear(grounds)
+  var down = List<Position>.filled_by(all.size, string => string)
+  down.retain(string => down_since(all[string]) is not none)
+  var rng = random.new(grounds.seed)
+  rng.shuffle(edit down)
+  on_grounds(
+    grounds,
+    () => for named in [[], down] {
+      expect_trip(grounds, TripAsked { ask, named, leave })
+
+      // Most of those are refused, so try the strings that the trip requests too.
+      (_, requested) = understood(all, TripAsked { ask, named }) else continue
+      expect_trip(grounds, TripAsked { ask, named, leave: leave.filter(s => requested.has(s)) })
+      for string in requested {
+        expect_trip(grounds, TripAsked { ask, named, leave: [string] })
       }
     },
   )
@@ -385,7 +441,7 @@ fn trip_steps(all: [Gear], requested: [Size]) -> List<Step> {
   steps
 }
 
-fn trip_report(grounds: Grounds, owner: Member, requested: [Size], is_whole: Bool) -> Rows {
+fn trip_report(grounds: Grounds, owner: Member, requested: [Size], asked: TripAsked) -> Rows {
   all = recorded_gear(grounds)
   steps = trip_steps(all, requested)
   order = steps.flat_map(step => step.strings)
@@ -418,7 +474,11 @@ fn trip_report(grounds: Grounds, owner: Member, requested: [Size], is_whole: Boo
   ashore = List<Size>
     .filled_by(all.size, string => string)
     .filter(string => all[string].owner == owner and down_since(all[string]) is none)
-  if is_whole and ashore.size > 0 { summary.push(["Ashore: {listed(ashore)}."]) }
+  if asked.named.is_empty() and ashore.size > 0 { summary.push(["Ashore: {listed(ashore)}."]) }
+  if asked.leave.size > 0 {
+    summary.push(["Left to soak: {listed(left_strings(asked))}."])
+  }
+
   summary
     + table_of([["Pile", "Step", "String", "Set", "Set back", "Why"]], rows)
     + ending(all, order, ties, owner)
@@ -491,6 +551,31 @@ test "a trip is safe with any piles in any order, and isn't if a string goes bac
         // With a tie, only the string that turns out to be on top had to wait.
         is_under = crossed_by(all, row.string, rows[at..].map(later => later.string)).is_empty()
         expect goes_safely(all, bottom_up, hasty) == (last == row.step and is_under)
+      }
+    },
+  )
+}
+
+// A trip that names just the strings that remain is one of those that the test above follows.
+test "leaving strings is like not naming them, unless that trip would haul one" (grounds: Grounds)
+    with scenarios {
+  all = recorded_gear(grounds)
+  var down = List<Size>.filled_by(all.size, string => string), rng = random.new(grounds.seed)
+  down.retain(string => down_since(all[string]) is not none)
+  on_grounds(
+    grounds,
+    () => for count in 1..down.size {
+      rng.shuffle(edit down)
+      left = down[count..].sorted()
+      options = left.map(string => "--leave {names[string]}").join(" ")
+      arguments = "trip Di {down.map(string => names[string]).join(" ")} {options}"
+      var plain = run("trip Di {down[..count].map(string => names[string]).join(" ")}")
+      if plain.filter_map(cells => told(cells)).any(row => left.has(row.string)) {
+        refusal = run_command("-s strings -l log {arguments}")
+        expect refusal.exit_code == 1 and refusal.stdout == ""
+      } else {
+        plain.insert(2, ["Left to soak: {listed(left)}."])
+        expect run(arguments) == plain
       }
     },
   )

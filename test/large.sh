@@ -42,6 +42,16 @@ expect_lines 1 "^1  *$count  *S0 .*at once  *requested$"
 expect_lines 1 '^Most out of the water at once: 2\.$'
 expect_lines 199 '^Owner '
 
+# Each of Owner 0's strings holds down all those before it, so only the first ones can be left.
+pots trip 'Owner 0' --leave S0
+expect_lines 1 '^Left to soak: S0\.$'
+expect_lines $((count - 201)) 'after step .*lies on'
+
+code=0
+"$PROGRAM" -s strings.csv -l log.csv trip 'Owner 0' --leave S400 > out 2>&1 || code=$?
+[ "$code" = 1 ] || { echo "expected exit code 1, but got $code"; exit 1; }
+expect_lines 1 "S400\" can't be left, as it must come up before S0, S200$"
+
 pots check proposals.csv
 expect_lines $((count / 2)) '  clear$'
 expect_lines $((count / 2)) '  crosses S'
@@ -69,3 +79,7 @@ awk -v count="$count" 'BEGIN {
 pots trip Ann
 expect_lines "$count" 'at once  *requested$'
 expect_lines 1 "^$count  *$count  *S$((count - 1)) "
+
+pots trip Ann $(awk -v count="$count" 'BEGIN { for (i = 1; i < count; i++) print "--leave S" i }')
+expect_lines 1 "^Left to soak: S1, S2, .*, S$((count - 1))\.$"
+expect_lines 1 'at once  *requested$'
