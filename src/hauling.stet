@@ -23,7 +23,7 @@ pub spec fn is_complete(water: [Laid], requested: Size, counts_ties: Bool, list:
 }
 
 // Whether no complete list can do without this string.
-spec fn is_needed(water: [Laid], requested: Size, counts_ties: Bool, string: Size) -> Bool {
+pub spec fn is_needed(water: [Laid], requested: Size, counts_ties: Bool, string: Size) -> Bool {
   every list: List<Size> {
     if is_complete(water, requested, counts_ties, list) { list.has(string) }
   }

@@ -5,7 +5,7 @@ import cli
 import io
 import system
 import unicode
-import ./hauling { is_selection }
+import ./hauling { is_selection, with_blockers }
 import ./input
 import ./logbook
 import ./owners
@@ -13,6 +13,7 @@ import ./report
 import ./seabed { Laid, Owner, PotString }
 import ./sheets { Mistake }
 import ./soaking
+import ./trips
 
 // Finds where pot strings lie across each other, and what order to haul them in.
 data Options {
@@ -109,13 +110,33 @@ fn find_each_in_water(register: input.Register, water: [Laid], names: [Text]) ->
   strings
 }
 
+spec fn is_among(water: [Laid], string: Size, names: [Text]) -> Bool {
+  string < water.size and any name in names { is_named(water[string], name) }
+}
+
 // Returns the strings to leave, in the order of the file.
 fn find_left(register: input.Register, water: [Laid], asked: [Size], names: [Text]) -> List<Size> {
   proved require every laid in water { register.strings.has(laid.string) }
+  proved require water.all_distinct(laid => laid.string.name), is_selection(water, asked)
+  claim succeeds == every name in names {
+    any string in asked { is_named(water[string], name) }
+  }
+
+  claim if succeeds {
+    is_selection(water, result)
+      and result.is_sorted()
+      and every string in 0..water.size { result.has(string) == is_among(water, string, names) }
+  }
 
   var left = List<Size>()
-  for name in names {
+  for at, name in names {
+    invariant is_selection(water, left)
+    invariant every other in 0..water.size {
+      left.has(other) == is_among(water, other, names[..at])
+    }
+
     string = find_in_water(register, water, name)
+    prove every other, laid in water { is_named(laid, name) == (other == string) }
     if not asked.has(string) {
       fail Failure.refused(
         "\"{water[string].string.name}\" can't be left, as this trip doesn't request it"
@@ -131,7 +152,12 @@ fn find_left(register: input.Register, water: [Laid], asked: [Size], names: [Tex
 // Returns the strings that are still requested. If a left one is in their way, the boat would have
 // to lift either it or a string from under it, so there's no trip.
 fn without_left(water: [Laid], asked: [Size], left: [Size]) -> List<Size> {
-  proved require is_selection(water, asked)
+  proved require is_selection(water, asked), is_selection(water, left)
+
+  spec rest = asked.filter(string => not left.has(string))
+  claim if succeeds { result == rest and is_selection(water, result) }
+  claim succeeds
+    == (rest.size > 0 and every string in left { not with_blockers(water, rest, true).has(string) })
 
   requested = asked.filter(string => not left.has(string))
   if requested.is_empty() {
@@ -145,6 +171,16 @@ fn without_left(water: [Laid], asked: [Size], left: [Size]) -> List<Size> {
   requested
 }
 
+// Whether a trip would request this string if none were left.
+spec fn is_asked(water: [Laid], string: Size, owner: Owner, names: [Text]) -> Bool {
+  string < water.size
+    and if names.is_empty() {
+      water[string].string.owner == owner
+    } else {
+      is_among(water, string, names)
+    }
+}
+
 fn trip(
   register: input.Register,
   water: [Laid],
@@ -153,6 +189,34 @@ fn trip(
   names_to_leave: [Text],
 ) -> Text {
   proved require every laid in water { register.strings.has(laid.string) }
+  proved require water.all_distinct(laid => laid.string.name)
+
+  // The harm: a skipper is told to haul a string that they asked to leave.
+  claim before report.trip(_, _, requested, _, _) {
+    every stop in trips.plan(water, requested) {
+      not is_among(water, stop.haul.string, names_to_leave)
+    }
+  }
+
+  // The harm: they're sent to a string that's only in the way of one that they left.
+  claim before report.trip(_, skipper, requested, _, _) {
+    every stop in trips.plan(water, requested) {
+      any wanted in requested {
+        is_asked(water, wanted, skipper, names)
+          and not is_among(water, wanted, names_to_leave)
+          and hauling.is_needed(water, wanted, true, stop.haul.string)
+      }
+    }
+  }
+
+  // Nothing else is dropped from the request, and the report is told just what's left.
+  claim before report.trip(_, skipper, requested, _, soaking_strings) {
+    every string in 0..water.size {
+      is_left = is_among(water, string, names_to_leave)
+      soaking_strings.has(string) == is_left
+        and requested.has(string) == (is_asked(water, string, skipper, names) and not is_left)
+    }
+  }
 
   owner = find_owner(register.strings, typed_owner)
   (asked, ashore) = if names.is_empty() {

@@ -90,6 +90,7 @@ fn order_summary(requested: PotString, sure: Int, unsure: Int) -> Text {
 pub fn trip(water: [Laid], owner: Owner, requested: [Size], ashore: [Text], left: [Size]) -> Text {
   proved require hauling.is_selection(water, requested), hauling.is_selection(water, left)
   claim before call_rows(_, _, skipper) { skipper == owner }
+  claim before trips.plan(_, planned) { planned == requested }
 
   stops = trips.plan(water, requested)
   hauls = stops.map(stop => stop.haul)

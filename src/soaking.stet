@@ -5,6 +5,7 @@ import ./seabed { Laid }
 // Returns the first of the left strings that has to come up for the requested ones, or may have to.
 pub fn first_in_the_way(water: [Laid], left: [Size], requested: [Size]) -> Size? {
   proved require is_selection(water, requested)
+  claim result == left.first_where(string => with_blockers(water, requested, true).has(string))
 
   if left.is_empty() { return none }  // This saves most trips a search.
   listed = Set.of(with_blockers(water, requested, counts_ties: true))

@@ -77,6 +77,11 @@ pub fn plan(water: [Laid], requested: [Size]) -> List<Stop> {
     needed.has(string) == any stop in result { stop.haul.string == string }
   }
 
+  // The harm: a string is listed that none of the requested ones needs.
+  claim every stop in result {
+    any wanted in requested { hauling.is_needed(water, wanted, true, stop.haul.string) }
+  }
+
   // A pile is finished before the next, and within it the latest set comes first.
   claim every one in result {
     every other in result {
