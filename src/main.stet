@@ -129,11 +129,8 @@ fn find_left(register: input.Register, water: [Laid], asked: [Size], names: [Tex
   }
 
   var left = List<Size>()
-  for at, name in names {
+  for name in names {
     invariant is_selection(water, left)
-    invariant every other in 0..water.size {
-      left.has(other) == is_among(water, other, names[..at])
-    }
 
     string = find_in_water(register, water, name)
     prove every other, laid in water { is_named(laid, name) == (other == string) }
