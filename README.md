@@ -73,6 +73,36 @@ yours are ashore, a third line such as `Ashore: A4, A6.` lists them, to help you
 **A trip's sets and hauls still have to be logged,** for your neighbors' strings too. `pots` writes
 nothing, and a string that's set back lies on top of all that it crosses.
 
+### Leaving a string to soak
+Give `trip` one `--leave` for each string that should stay on the bottom, whatever its case. That
+works whether or not you name strings.
+
+    tmp/pots -s example/strings.csv -l example/log.csv trip Ann --leave A2
+
+That prints:
+
+    Trip for Ann: 1 requested, 3 in the way, 0 maybe.
+    Most out of the water at once: 3.
+    Left to soak: A2.
+
+    Pile  Step  String     Set               Set back      Why
+    1     1     C1 (Cara)  2027-01-05 06:40  after step 3  lies on B1
+    1     2     C2 (Cara)  2027-01-04 08:10  after step 4  lies on A1
+    1     3     B1 (Bo)    2027-01-04 05:45  after step 4  lies on A1
+    1     4     A1 (Ann)   2027-01-03 07:00  at once       requested
+
+    Call  Phone     About
+    Cara  555-0103  C1, C2
+    Bo    555-0102  B1
+
+D1 was listed only for A2's sake, so it's gone too, and Dev gets no call. `Ashore` is shown just
+when it would have been. The trip is refused if it wouldn't have requested a string that you leave,
+or if nothing remains to request.
+
+**You can't leave a string that's in the way of one that you still want,** even if only a tie may
+put it there. `trip Ann A1 C1 --leave C1` is refused with `"C1" can't be left, as it must come up
+before A1`. Either haul it, or leave the strings that the refusal names too.
+
 ## The files
 Each is CSV in UTF-8, with a header. Columns may come in any order, and others are ignored.
 
@@ -167,6 +197,14 @@ These hold for every input, starting from the values that were read.
 - The people to call are exactly the owners of the listed strings, apart from OWNER. Each gets one
   row, with their phone and exactly their own listed strings.
 
+**Leaving strings**
+- A trip requests exactly the named strings, or the owner's in the water if none are named, apart
+  from those that are left.
+- It never lists a string that's left, and each that it lists is in the order of a requested string
+  that isn't left. All that's proved of a trip above still holds.
+- The strings to leave are accepted exactly when each would have been requested, some other string
+  remains, and none of them is in the way of one that remains, or may be.
+
 **Proposals**
 - A proposed line is given exactly the strings in the water that it would cross, and the other
   proposals that it would meet, once each. If two meet, each names the other.
@@ -191,10 +229,11 @@ src/sheets.stet.
   with a separate model on generated grounds. Those have times that differ by anything from a
   millisecond to years, with and without seconds, a shuffled log, and owners who share a name or a
   phone. Every string is asked for. Lists of more than six names are tested by one example.
-- **Putting a trip together:** which lookup it uses, the order of the named strings and of the names
-  in a line or a cell, the first line's three counts, and when `Ashore` is shown. Whole trips and
-  refusals are compared with the same model. Another test follows the printed table on a model
-  seabed, with piles shuffled and skipped, and checks that setting a string back sooner does harm.
+- **Putting a trip together:** the order of the named strings and of the names in a line or a cell,
+  the first line's three counts, when `Ashore` and `Left to soak` are shown, and which strings a
+  refusal names. Whole trips and refusals are compared with the same model, with and without
+  `--leave`. Another test follows the printed table on a model seabed, with piles shuffled and
+  skipped, and checks that setting a string back sooner does harm.
 - **That no place is left out, and that an overlap is given in full.** The printed places are
   compared with exact fractions, on generated lines of every size.
 - **Reading the clock, accepting an entry up to a day ahead, the options, the exit codes and keeping
@@ -208,3 +247,6 @@ seconds.
 A trip for 5,000 scattered strings of 11 bends took 0.4 seconds. With all of them side by side in
 slanting lanes it took 3, and 12 if they were also one pile with one recorded time. A grid of 2,500
 across 2,500 took 1 second, or 5 seconds and 1.5 GB if each of its six million crossings was a tie.
+
+`--leave` costs one more search, which added about a tenth or less to a trip along a chain of 5,000
+or 50,000 strings.
