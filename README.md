@@ -142,7 +142,10 @@ Each is CSV in UTF-8, with a header. Columns may come in any order, and others a
   "ann" with one phone, who count as two owners.
 
 ## What's proved
-These hold for every input, starting from the values that were read.
+These hold for every input, starting from the values that were read. Each is proved of the part of
+the program that works it out. Joining those parts into a command is mostly only tested. For
+example, it's proved who must be called about a list of strings, but only tested that a report's
+calls are made from its whole list.
 
 **The water**
 - Two lines count as crossing exactly when they share a point, so a near miss never does.
@@ -152,7 +155,7 @@ These hold for every input, starting from the values that were read.
   is otherwise as written.
 - Going by recorded times, a string is in the water exactly when it has a set with nothing logged
   for it later. It's there only once, and lies by that set's time. So a string that was hauled after
-  its last set is gone, and one that has just been reset is on top of every string it crosses.
+  its last set is gone, and one that's reset lies on all that it crosses with an earlier time.
 - Wherever in its minute a time without seconds really was, a string counts as later than another
   only if it was set later, and one that was set counts as ashore only if it was hauled afterward.
 
@@ -178,19 +181,20 @@ These hold for every input, starting from the values that were read.
   owner. Each gets one row, with their phone and exactly their own strings of the order.
 
 **A trip**
-- OWNER is accepted exactly when it fits one owner, and the named strings exactly when they're all in
-  the water. Each lookup finds just what it should: the named strings, once each, the owner's strings
-  in the water, in the file's order, and their strings ashore.
-- The list has just what the requested strings' orders have, once each. A string is `maybe` just
-  when none of those orders is sure of it.
+- OWNER is found exactly when it fits one owner. All of an owner's strings are found, and sorted
+  rightly into those in the water and those ashore.
+- The strings that you name are found, once each, exactly when they're all in the water.
+- The list has just what `order` lists for the requested strings, once each. A string is `maybe`
+  just when each order that lists it marks it so.
 - Two listed strings are in one pile exactly when crossings link them through listed strings. Piles
   count from 1, in the order of their first requested string.
 - Steps count from 1 with no gaps, pile by pile, with the latest set first. A pile's strings with
-  one time share a step, in the file's order. Each string names, once each, exactly the listed
-  strings that it lies on and those that it's tied with.
-- A boat that follows the steps, lifts the upper string of each tie first, and sets no string back
-  before it's told to, never lifts a string while another lies on it. That's so however the ties
-  turn out, for any of the piles, in any order, so long as the log is right.
+  one time share a step. Each string names, once each, exactly the listed strings that it lies on
+  and those that it's tied with.
+- A boat that follows the steps never lifts a string while another lies on it, so long as the log
+  and the bends are right. It has to lift the upper string of each tie first, and set each string
+  back where it was, no sooner than it's told to. It may take the piles in any order, or skip whole
+  piles.
 - A string waits for a step only if it crosses another string that comes up in that step.
 - The most out of the water at once is the most, at any step, of that step's strings and those
   still waiting.
@@ -200,10 +204,10 @@ These hold for every input, starting from the values that were read.
 **Leaving strings**
 - A trip requests exactly the named strings, or the owner's in the water if none are named, apart
   from those that are left.
-- It never lists a string that's left, and each that it lists is in the order of a requested string
-  that isn't left. All that's proved of a trip above still holds.
-- The strings to leave are accepted exactly when each would have been requested, some other string
-  remains, and none of them is in the way of one that remains, or may be.
+- It never lists a string that's left, or one that would come up only for the sake of a left one.
+  All that's proved of a trip above still holds.
+- The strings to leave pass their checks exactly when each would have been requested, some other
+  string remains, and none is in the way of one that remains, even through a tie.
 
 **Proposals**
 - A proposed line is given exactly the strings in the water that it would cross, and the other
@@ -229,11 +233,15 @@ src/sheets.stet.
   with a separate model on generated grounds. Those have times that differ by anything from a
   millisecond to years, with and without seconds, a shuffled log, and owners who share a name or a
   phone. Every string is asked for. Lists of more than six names are tested by one example.
-- **Putting a trip together:** the order of the named strings and of the names in a line or a cell,
-  the first line's three counts, when `Ashore` and `Left to soak` are shown, and which strings a
-  refusal names. Whole trips and refusals are compared with the same model, with and without
-  `--leave`. Another test follows the printed table on a model seabed, with piles shuffled and
-  skipped, and checks that setting a string back sooner does harm.
+- **Putting a trip together.** Whole trips and refusals are compared with the same model, with and
+  without `--leave`. Another test follows the printed table on a model seabed, with piles shuffled
+  and skipped, and checks that setting a string back sooner does harm. Tests alone show:
+  - that the trip is planned for the owner who was found
+  - that it's refused only for the reasons given above, and a refusal names the right strings
+  - that strings keep the file's order, or the order that you typed, wherever they should, and that
+    the names in a cell follow the table
+  - that the first line's three counts are right, and `Ashore` and `Left to soak` are shown when
+    they should be.
 - **That no place is left out, and that an overlap is given in full.** The printed places are
   compared with exact fractions, on generated lines of every size.
 - **Reading the clock, accepting an entry up to a day ahead, the options, the exit codes and keeping
