@@ -46,3 +46,45 @@ Four slips were put into a scratch copy, and the claims of the functions around 
 calling nobody about a `maybe` string, reversing the file's order, planning Bo's trip for Ann, and
 refusing every trip with two `--leave` options. The program has none of these faults. README.md now
 says that these parts are only tested.
+
+## 2027-01-08, a second review, at d7f2408
+**No bug found.**
+
+### What was tried
+- **Where lines meet.** The places that `crossings` printed for 24,793 pairs, 4,521 with overlaps,
+  agreed with exact fractions, and so did 12,000 results of `check`. The grounds had loops, lines
+  that double back or have no length, and nearly parallel legs at the limit of the coordinates.
+- **One trip after another.** In 60 seasons, 3,342 printed trips were followed on a model seabed,
+  and logged with and without seconds for the next trip to read. None of 22,629 lifts was from under
+  another string or of a left one, and the most out of the water was always as printed.
+- **The 23 cases of the last three tickets,** which all still pass.
+- **20,000 damaged copies of the example files.** None caused a panic, a part of a report or a
+  control code on the terminal. Also about 60 odd commands and files: ways to mistype `--leave`,
+  arguments that aren't UTF-8, invisible characters, and the 24-hour limit in other time zones.
+- **Whole plotter tracks as bends, and a long log.** With 300 strings of 1,000 bends, `crossings`
+  took 5 seconds and the other commands under one. With 100 of 3,600 bends, it took 28 and the
+  others up to 4. A trip with two million log entries took 1.5.
+
+### More gaps for the owner to decide
+Each was seen, and follows the written rules, but gives no warning. Except in the first, A1 and B1
+are as above, and B1 really lies on A1.
+
+7. **One boat's trip can make another's printed trip wrong.** In example/, `trip Cara C1` has
+   nothing in the way and nobody to call. If Ann follows `trip Ann` first, she sets C1 back before
+   B1, so Cara would lift C1 from under B1. Ann does call Cara, and a fresh trip is right once Ann's
+   is logged, but nothing tells Cara to print hers again.
+8. **A haul from under another string isn't questioned.** If Ann follows her trip but logs only A1's
+   haul and set, `order A1` says "Nothing lies on A1". README.md says to log the neighbors' strings
+   too. But here the log itself shows the slip, as A1 came up with B1 still on it.
+9. **A 12-hour time with no PM is believed.** With A1 set at `09:00`, and B1 at `01:30` that
+   afternoon, "Nothing lies on A1". README.md never says that the clock has 24 hours.
+10. **A log that's cut short can haul the wrong string,** if `string` is its last column. When
+    `2027-01-05 07:00,haul,B12` loses its last digit, "Nothing lies on A1".
+11. **A comma in place of a semicolon can drop bends,** if a column of notes follows and that row
+    leaves its note off. Under `string,owner,phone,bends,note`, the row
+    `B1,Bo,2,50 -50; 50 -10, 50 50` gives "Nothing lies on A1". With its note's comma, it's refused.
+
+Two smaller things were seen. An invisible character makes a different owner, so a zero-width space
+after `Ann` gives gap 3 with nothing to see in the file. And two ditto marks do hide a log row if a
+lone CR is the only line ending between them. That took a file made for the purpose, since a lone CR
+outside the quotes is refused.
