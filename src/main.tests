@@ -459,6 +459,10 @@ test "a boat's own string waits for those under it" with scenarios {
       1     3     A1 (Ann)  2027-01-03 06:00  at once       requested
 
       Nobody to call.
+
+      CHECK THE LOG: an entry may be missing.
+      String    Phone     May lie on  Why
+      A3 (Ann)  555-0101  A2          A2 was hauled from under it
       """)
   })
 }
@@ -796,6 +800,69 @@ test "a left string's name can't send a color code or add a line" with scenarios
     for output in [summary, refusal] {
       expect output.contains("[31mB") and not output.contains("\u{1b}")
     }
+  })
+}
+
+const pair_strings = """
+  string,owner,phone,bends
+  A1,Ann,555-0101,0 0; 100 0
+  B1,Bo,555-0102,50 -50; 50 50
+  """
+
+const pair_log = """
+  time,string,event
+  2027-01-03 07:00,A1,set
+  2027-01-04 07:00,B1,set
+  """
+
+test "a haul from under another string gets a warning" with scenarios {
+  with_files(pair_strings, "{pair_log}\n2027-01-05 07:00,A1,haul\n2027-01-05 07:30,A1,set", () => {
+    expect pots("order A1") == prints("""
+      Nothing lies on A1 (Ann).
+
+      Step  String    Set               Why
+      1     A1 (Ann)  2027-01-05 07:30  requested
+
+      Nobody to call.
+
+      CHECK THE LOG: an entry may be missing.
+      String   Phone     May lie on  Why
+      B1 (Bo)  555-0102  A1          A1 was hauled from under it
+      """)
+  })
+}
+
+// B1 has been set since, C1 is tied with the haul, D1 with the set, and E1 is before a bare reset.
+test "only a last set that's strictly between a set and its haul gets a warning" with scenarios {
+  strings = """
+    {pair_strings}
+    C1,Cara,555-0103,20 -50; 20 50
+    D1,Dev,555-0104,70 -50; 70 50
+    E1,Eli,555-0105,90 -50; 90 50
+    """
+  log = """
+    time,string,event
+    2027-01-01 07:00,A1,set
+    2027-01-02 07:00,E1,set
+    2027-01-03 07:00,A1,set
+    2027-01-03 07:00,D1,set
+    2027-01-04 07:00,B1,set
+    2027-01-05 07:00,C1,set
+    2027-01-05 07:00:20,A1,haul
+    2027-01-05 07:30,A1,set
+    2027-01-05 08:00,B1,set
+    """
+  with_files(strings, log, () => {
+    expect pots("order A1") == prints("""
+      1 string must come up before A1 (Ann).
+
+      Step  String    Set               Why
+      1     B1 (Bo)   2027-01-05 08:00  lies on A1
+      2     A1 (Ann)  2027-01-05 07:30  requested
+
+      Call  Phone     About
+      Bo    555-0102  B1
+      """)
   })
 }
 
