@@ -251,6 +251,7 @@ fn order_report(grounds: Grounds, requested: Size, order: [Size]) -> Rows {
   [[first_line(label(all, requested), must: sure.size - 1, may: order.size - sure.size)]]
     + table_of([["Step", "String", "Set", "Why"]], steps)
     + ending(all, order, ties, all[requested].owner)
+    + warnings(grounds, order)
 }
 
 fn tied_with(all: [Gear], string: Size, order: [Size]) -> List<Size> {
@@ -288,6 +289,36 @@ fn ending(all: [Gear], order: [Size], ties: Rows, skipper: Member) -> Rows {
   nobody: Rows = [[], ["Nobody to call."]]
   table_of([[uncertain], [settle], ["Step", "String", "String"]], ties)
     + if calls.is_empty() { nobody } else { table_of([["Call", "Phone", "About"]], calls) }
+}
+
+fn was_hauled_from_under(lower: Gear, upper: Gear) -> Bool {
+  (some(since), some(haul)) = (down_since(upper), lower.haul) else return false
+  sets = [lower.sets.0, lower.sets.1 else lower.sets.0]
+  ropes_meet(upper.rope, lower.rope)
+    and sets.any(set => set < since < haul and not sets.any(other => set < other < haul))
+}
+
+fn warning(all: [Gear], upper: Size, lower: Size, reason: Str) -> List<Text> {
+  [label(all, upper), all[upper].owner.phone, names[lower], reason]
+}
+
+fn warning_table(rows: Rows) -> Rows {
+  title: Text = "CHECK THE LOG: an entry may be missing."
+  table_of([[title], ["String", "Phone", "May lie on", "Why"]], rows)
+}
+
+fn warnings(grounds: Grounds, order: [Size]) -> Rows {
+  all = recorded_gear(grounds)
+  var rows: Rows = []
+  for lower in order {
+    for upper, gear in all {
+      if upper != lower and was_hauled_from_under(all[lower], gear) {
+        rows.push(warning(all, upper, lower, "{names[lower]} was hauled from under it"))
+      }
+    }
+  }
+
+  warning_table(rows)
 }
 
 fn first_line(name: Str, must: Int, may: Int) -> Text {
@@ -482,6 +513,7 @@ fn trip_report(grounds: Grounds, owner: Member, requested: [Size], asked: TripAs
   summary
     + table_of([["Pile", "Step", "String", "Set", "Set back", "Why"]], rows)
     + ending(all, order, ties, owner)
+    + warnings(grounds, order)
 }
 
 // A row of a trip's table, as a skipper reads it.
@@ -579,6 +611,58 @@ test "leaving strings is like not naming them, unless that trip would haul one" 
       }
     },
   )
+}
+
+// This lives through a longer log on a model seabed, and compares no times.
+test "a report warns of just the strings that the log can't account for" (grounds: Grounds)
+    with scenarios {
+  all = grounds.gear
+  var log = "time,string,event\n2000-01-01 00:00,Spare,haul\n", rng = random.new(grounds.seed)
+
+  // `lifted` has (upper, lower) from when lower is hauled from under upper until upper is touched.
+  var bottom_up = List<Size>(), lifted = Set<(Size, Size)>()
+  for minute in 0..rng.below(60) {
+    (string, event) = (Size(rng.below(all.size)), ["set", "set", "haul"][rng.below(3)])
+    log += "2000-01-01 06:{minute.zero_pad(2)},{names[string]},{event}\n"
+    lifted.retain(((upper, _)) => upper != string)
+    if bottom_up.find(string) is some(at) {
+      _ = bottom_up.remove(at)
+      if event == "haul" { lifted.extend(bottom_up[at..].map(upper => (upper, string))) }
+    }
+
+    if event == "set" { bottom_up.push(string) }
+  }
+
+  var commands = bottom_up.map(string => "order {names[string]}")
+  if bottom_up.size > 0 {
+    commands.push("trip Di {listed(bottom_up).replace(",", "")}")
+  }
+
+  on_grounds(grounds, () => {
+    write_file("log", log)
+    for arguments in commands {
+      lines = run(arguments)
+      column = lines[..4].filter_map(cells => cells.find("String"))[0]
+      var rows: Rows = []
+      for lower in lines.filter_map(cells => step_string(cells, column)) {
+        for upper, gear in all {
+          if not ropes_meet(gear.rope, all[lower].rope) { continue }
+          if lifted.has((upper, lower)) {
+            rows.push(warning(all, upper, lower, "{names[lower]} was hauled from under it"))
+          }
+        }
+      }
+
+      title = lines.find_where(cells => cells.any(cell => cell.starts_with("CHECK")))
+      expect lines[title.map(at => at - 1) else lines.size..] == warning_table(rows)
+    }
+  })
+}
+
+// Returns the string of a row in a table of steps. Only those rows begin with a number.
+fn step_string(cells: [Text], column: Size) -> Size? {
+  _ = try (try cells.first()).to_int()
+  string_in(cells[column])
 }
 
 type Proposed = List<Rope> where it.size <= 6
