@@ -27,6 +27,10 @@
 10. No string is kept out of the water for a later step than that needs.
 11. A trip never tells me to haul a string that I asked to leave.
 12. I'm never sent to a neighbor's string only for the sake of one that I left.
+13. I'm warned whenever a string on my list by the log was hauled from under one that hasn't been
+    touched since.
+14. If every string is logged, none is moved, and the log shows no haul from under another, I get no
+    such warning.
 
 ## Other rules
 - An entry without seconds gives its minute one time even if its string has since been hauled or
@@ -79,3 +83,5 @@
   It may lie under strings that come up, and doesn't link their piles.
 - A refusal is about one string to leave: the first typed that wouldn't have been requested, or else
   the first in the file of strings that's in the way.
+- A haul with the same recorded time as a set of its string still counts as a haul for
+  `CHECK THE LOG`. It's taken to come first, so it isn't between that set and the next haul.

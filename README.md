@@ -25,6 +25,10 @@ The last of those prints:
     Cara  555-0103  C1, C2
     Bo    555-0102  B1
 
+    CHECK THE LOG: an entry may be missing.
+    String   Phone     May lie on  Why
+    B1 (Bo)  555-0102  C1          C1 was hauled from under it
+
 Strings with the same recorded time share a step, and can come up in any order unless they're marked
 `UNCERTAIN`. That mark means that they cross, and the log can't say which is on top, so the owners
 have to settle it. A string marked `maybe` is in the way only if such a tie turns out that way.
@@ -33,6 +37,23 @@ have to settle it. A string marked `maybe` is in the way only if such a tie turn
 It exits with 0 for a report, even an uncertain one, 1 for a mistake in a file, a string that isn't
 in the water or a trip that's refused, 2 for a wrong option or a file that can't be read, and 3 if
 output was lost (141 if a pipe was closed).
+
+### When the log may be missing an entry
+In example/, B1 was set across C1 on the 4th, and C1 was hauled and reset on the 5th with nothing
+logged for B1. By the log C1 is now on top. But if B1 was lifted and set back too, it may lie on C1.
+The log can't settle that, so `order` and `trip` keep their counts, steps and calls, and end with
+`CHECK THE LOG`. Ask the owner before you lift the string under `May lie on`, and mend the log.
+
+A string that crosses a listed one gets a row, whoever owns it, if:
+- **The listed one was hauled from under it.** It's in the water, and its last set is strictly
+  between a set and a later haul of the listed string, which has no entry between those two. That
+  goes by recorded times, and a reset that's logged by a `set` alone isn't a haul.
+
+The warning has two limits.
+- **A string that was moved may be warned of needlessly,** since the file has only where each string
+  lies now, and the two may not have crossed at the time.
+- **Some missing entries can't be seen,** so a report with no warning can still be wrong. Nothing
+  shows that a string was set again after its last logged haul, or was reset with no entry at all.
 
 ### A whole trip
 `trip OWNER` requests all of an owner's strings in the water. `trip OWNER STRING...` requests just
@@ -65,6 +86,10 @@ That prints:
     Bo    555-0102  B1
     Dev   555-0104  D1
 
+    CHECK THE LOG: an entry may be missing.
+    String   Phone     May lie on  Why
+    B1 (Bo)  555-0102  C1          C1 was hauled from under it
+
 A pile is the listed strings that cross each other, directly or through other listed strings. You
 can take the piles in any order, or skip some. Keep a string out of the water until its `Set back`
 step is done, or it would lie on one that has yet to come up. If you name no strings and some of
@@ -94,6 +119,10 @@ That prints:
     Call  Phone     About
     Cara  555-0103  C1, C2
     Bo    555-0102  B1
+
+    CHECK THE LOG: an entry may be missing.
+    String   Phone     May lie on  Why
+    B1 (Bo)  555-0102  C1          C1 was hauled from under it
 
 D1 was listed only for A2's sake, so it's gone too, and Dev gets no call. `Ashore` is shown just
 when it would have been. The trip is refused if it wouldn't have requested a string that you leave,

@@ -112,6 +112,43 @@ pub fn current_sets(log: [Entry], string_count: Size) -> List<Entry> {
   sets
 }
 
+// One string's entries, earliest first. At one time a haul comes before a set, as in a reset.
+// `down_since` is the time of its current set, if it's in the water.
+pub type History { entries: List<Entry>, pub readonly down_since: Moment? }
+
+fn Entry.is_before(self, other: Entry) -> Bool {
+  @time < other.time or (@time == other.time and @event == :haul and other.event == :set)
+}
+
+fn History.new(take entries: List<Entry>) -> History {
+  entries.sort_with((one, other) => one.is_before(other))
+  down_since = if entries.last() is some(last) and last.event == :set {
+    some(last.time)
+  } else {
+    none
+  }
+
+  History { entries, down_since }
+}
+
+// Returns the history of each string, in the order of the strings.
+pub fn histories(log: [Entry], string_count: Size) -> List<History> {
+  proved require every entry in log { entry.string < string_count }
+
+  var groups = List<List<Entry>>.filled(string_count, [])
+  for entry in log { groups[entry.string].push(entry) }
+  groups.map(entries => History(entries))
+}
+
+// Whether this string came up from under one that was set across it at `set_at` and left there.
+pub fn History.was_hauled_from_under(self, set_at: Moment) -> Bool {
+  next = @entries.partition_point(entry => entry.time <= set_at)
+  0 < next < @entries.size
+    and @entries[next - 1].event == :set
+    and @entries[next - 1].time < set_at
+    and @entries[next].event == :haul
+}
+
 // A mistyped year would outrank every later entry for its string. The log's clock has no zone, so
 // it may honestly run ahead of `now`, but by less than a day.
 pub fn WrittenEntry.is_in_future(self, now: Moment) -> Bool { @time > now + 24h }

@@ -20,6 +20,14 @@ test "a set and a haul at the same time leave the string in the water" {
   expect current_sets([set(0, 1), set(0, 2), haul(0, 2)], 1) == [set(0, 2)]
 }
 
+test "a haul is from under whatever was set since that string's entry before it, if that's a set" {
+  log = [set(0, 10), set(0, 20), set(0, 30), haul(0, 30), haul(0, 40), haul(0, 50), set(0, 60)]
+  history = histories(if each(true, false) { log.reversed() } else { copy log[..] }, 1)[0]
+  for at in 0..70 {
+    expect history.was_hauled_from_under(minute(at)) == (20 < at < 30 or 30 < at < 40)
+  }
+}
+
 type Few = Int where 0 <= it <= 2
 
 test "the order of the log's rows doesn't matter" (rows: List<(Few, Few, Event)>) {

@@ -7,7 +7,7 @@ import system
 import unicode
 import ./hauling { is_selection, with_blockers }
 import ./input
-import ./logbook
+import ./logbook { Entry }
 import ./owners
 import ./report
 import ./seabed { Laid, Owner, PotString }
@@ -180,6 +180,7 @@ spec fn is_asked(water: [Laid], string: Size, owner: Owner, names: [Text]) -> Bo
 
 fn trip(
   register: input.Register,
+  log: [Entry],
   water: [Laid],
   typed_owner: Str,
   names: [Text],
@@ -187,16 +188,18 @@ fn trip(
 ) -> Text {
   proved require every laid in water { register.strings.has(laid.string) }
   proved require water.all_distinct(laid => laid.string.name)
+  proved require seabed.is_from(water, register.strings)
+  proved require every entry in log { entry.string < register.strings.size }
 
   // The harm: a skipper is told to haul a string that they asked to leave.
-  claim before report.trip(_, _, requested, _, _) {
+  claim before report.trip(_, _, _, _, requested, _, _) {
     every stop in trips.plan(water, requested) {
       not is_among(water, stop.haul.string, names_to_leave)
     }
   }
 
   // The harm: they're sent to a string that's only in the way of one that they left.
-  claim before report.trip(_, skipper, requested, _, _) {
+  claim before report.trip(_, _, _, skipper, requested, _, _) {
     every stop in trips.plan(water, requested) {
       any wanted in requested {
         is_asked(water, wanted, skipper, names)
@@ -207,7 +210,7 @@ fn trip(
   }
 
   // Nothing else is dropped from the request, and the report is told just what's left.
-  claim before report.trip(_, skipper, requested, _, soaking_strings) {
+  claim before report.trip(_, _, _, skipper, requested, _, soaking_strings) {
     every string in 0..water.size {
       is_left = is_among(water, string, names_to_leave)
       soaking_strings.has(string) == is_left
@@ -227,7 +230,7 @@ fn trip(
     fail Failure.refused("the log says that {owner.name} has no strings in the water")
   }
 
-  report.trip(water, owner, without_left(water, asked, left), ashore, left)
+  report.trip(register.strings, log, water, owner, without_left(water, asked, left), ashore, left)
 }
 
 fn run(options: Options, now: Moment) {
@@ -242,12 +245,13 @@ fn run(options: Options, now: Moment) {
   }
 
   register = read_file(options.strings, text => input.read_strings(text))
-  log = read_file(options.log, text => input.read_log(text, register, now))
-  water = seabed.in_water(register.strings, logbook.recorded(log))
+  log = logbook.recorded(read_file(options.log, text => input.read_log(text, register, now)))
+  water = seabed.in_water(register.strings, log)
   output = match options.command {
     :crossings => report.crossings(water)
-    :order(name) => report.order(water, find_in_water(register, water, name))
-    :trip(owner, names, trip_options) => trip(register, water, owner, names, trip_options.leave)
+    :order(name) => report.order(register.strings, log, water, find_in_water(register, water, name))
+    :trip(owner, names, trip_options) =>
+      trip(register, log, water, owner, names, trip_options.leave)
     :check(file) => report.check(water, read_file(file, text => input.read_proposals(text)))
   }
 

@@ -53,6 +53,10 @@ test "order lists the steps and whom to call" with scenarios {
       Call  Phone     About
       Cara  555-0103  C1, C2
       Bo    555-0102  B1
+
+      CHECK THE LOG: an entry may be missing.
+      String   Phone     May lie on  Why
+      B1 (Bo)  555-0102  C1          C1 was hauled from under it
       """)
     expect pots("order B2") == prints("""
       Nothing lies on B2 (Bo).

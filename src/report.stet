@@ -3,12 +3,14 @@ import printf
 import time
 import unicode
 import ./hauling
+import ./logbook { Entry }
 import ./places
 import ./plans { Haul }
 import ./proposals { Proposal, is_clear }
 import ./seabed { Laid, Owner, PotString }
 import ./soaking
 import ./trips { Stop }
+import ./warnings
 
 pub fn crossings(water: [Laid]) -> Text {
   // The first line counts the strings in the water, and the pairs that cross, tied or not.
@@ -37,7 +39,8 @@ fn crossings_summary(string_count: Int, pair_count: Int) -> Text {
   "{string_count.with_noun("string", "strings")} in the water, with {pairs}.\n"
 }
 
-pub fn order(water: [Laid], requested: Size) -> Text {
+pub fn order(strings: [PotString], log: [Entry], water: [Laid], requested: Size) -> Text {
+  proved require seabed.is_from(water, strings), every entry in log { entry.string < strings.size }
   require requested < water.size
 
   // The first line counts the other strings that must come up, and those that depend on a tie.
@@ -71,6 +74,7 @@ pub fn order(water: [Laid], requested: Size) -> Text {
   order_summary(water[requested].string, sure, unsure)
     + section("", ["Step", "String", "Set", "Why"], rows)
     + ties_and_calls(water, hauls, water[requested].string.owner)
+    + warning_section(strings, log, water, hauls)
 }
 
 fn order_summary(requested: PotString, sure: Int, unsure: Int) -> Text {
@@ -87,7 +91,16 @@ fn order_summary(requested: PotString, sure: Int, unsure: Int) -> Text {
   }
 }
 
-pub fn trip(water: [Laid], owner: Owner, requested: [Size], ashore: [Text], left: [Size]) -> Text {
+pub fn trip(
+  strings: [PotString],
+  log: [Entry],
+  water: [Laid],
+  owner: Owner,
+  requested: [Size],
+  ashore: [Text],
+  left: [Size],
+) -> Text {
+  proved require seabed.is_from(water, strings), every entry in log { entry.string < strings.size }
   proved require hauling.is_selection(water, requested), hauling.is_selection(water, left)
   claim before call_rows(_, _, skipper) { skipper == owner }
   claim before trips.plan(_, planned) { planned == requested }
@@ -106,6 +119,7 @@ pub fn trip(water: [Laid], owner: Owner, requested: [Size], ashore: [Text], left
   summary
     + section("", ["Pile", "Step", "String", "Set", "Set back", "Why"], rows)
     + ties_and_calls(water, hauls, owner)
+    + warning_section(strings, log, water, hauls)
 }
 
 // The refusal for a left string that's in the way. It names the strings to leave along with it.
@@ -200,6 +214,22 @@ fn tie_rows(water: [Laid], hauls: [Haul]) -> List<List<Text>> {
   }
 
   rows
+}
+
+fn warning_section(strings: [PotString], log: [Entry], water: [Laid], hauls: [Haul]) -> Text {
+  proved require seabed.is_from(water, strings), every entry in log { entry.string < strings.size }
+  proved require every haul in hauls { haul.is_about(water) }
+
+  listed = hauls.map(haul => water[haul.string].position_in_file)
+  rows = warnings.find(strings, log, listed).map(warning => {
+    (upper, lower) = (strings[warning.upper], strings[warning.lower])
+    why = "{lower.name} was hauled from under it"
+    row: List<Text> = [with_owner(upper), upper.owner.phone, lower.name, why]
+    row
+  })
+
+  title = "CHECK THE LOG: an entry may be missing.\n"
+  section(title, ["String", "Phone", "May lie on", "Why"], rows)
 }
 
 pub fn check(water: [Laid], proposed: [Proposal]) -> Text {

@@ -13,9 +13,17 @@ pub fn string(name: Str, bends: [(Int, Int)], owner: Str = "Ann") -> PotString {
 
 // Every level string crosses every upright one.
 pub fn level(y: Int, set_at: Int, owner: Str = "Ann") -> Laid {
-  Laid { string: string("y={y}", [(0, y), (100, y)], owner), set_at: minute(set_at) }
+  Laid {
+    string: string("y={y}", [(0, y), (100, y)], owner),
+    position_in_file: 0,
+    set_at: minute(set_at),
+  }
 }
 
 pub fn upright(x: Int, set_at: Int, owner: Str = "Ann") -> Laid {
-  Laid { string: string("x={x}", [(x, 0), (x, 100)], owner), set_at: minute(set_at) }
+  Laid {
+    string: string("x={x}", [(x, 0), (x, 100)], owner),
+    position_in_file: 0,
+    set_at: minute(set_at),
+  }
 }

@@ -14,7 +14,13 @@ pub data Owner { name: OwnerName, phone: Text }
 pub data PotString { name: Text, owner: Owner, line: Line }
 
 // A string that's in the water. Other modules refer to one by its position in a list, `water`.
-pub data Laid { string: PotString, set_at: Moment }
+pub data Laid { string: PotString, position_in_file: Size, set_at: Moment }
+
+pub spec fn is_from(water: [Laid], strings: [PotString]) -> Bool {
+  every laid in water {
+    laid.position_in_file < strings.size and strings[laid.position_in_file] == laid.string
+  }
+}
 
 pub fn in_water(strings: [PotString], log: [Entry]) -> List<Laid> {
   proved require every entry in log { entry.string < strings.size }
@@ -39,14 +45,17 @@ pub fn in_water(strings: [PotString], log: [Entry]) -> List<Laid> {
   // No string is in the water twice, however often it was set.
   claim result.all_distinct(laid => laid.string.name)
 
-  logbook.current_sets(log, strings.size)
-    .map(entry => Laid { string: strings[entry.string], set_at: entry.time })
+  logbook.current_sets(log, strings.size).map(entry => Laid {
+    string: strings[entry.string],
+    position_in_file: entry.string,
+    set_at: entry.time,
+  })
 }
 
 spec fn laid_by(strings: [PotString], entry: Entry) -> Laid {
   require entry.string < strings.size
 
-  Laid { string: strings[entry.string], set_at: entry.time }
+  Laid { string: strings[entry.string], position_in_file: entry.string, set_at: entry.time }
 }
 
 pub spec fn lies_on(upper: Laid, lower: Laid) -> Bool {
