@@ -142,6 +142,10 @@ test "a set without seconds is tied with a set in the same minute" with scenario
 
       Call  Phone     About
       Bo    555-0102  B1
+
+      CHECK THE LOG: an entry may be missing.
+      String     Phone     May lie on  Why
+      C1 (Cara)  555-0103  B1          never logged
       """)
   })
 }
@@ -163,6 +167,10 @@ test "a reset without seconds doesn't leave a string ashore" with scenarios {
 
       Call  Phone     About
       Bo    555-0102  B1
+
+      CHECK THE LOG: an entry may be missing.
+      String     Phone     May lie on  Why
+      C1 (Cara)  555-0103  B1          never logged
       """)
   })
 }
@@ -866,6 +874,76 @@ test "only a last set that's strictly between a set and its haul gets a warning"
 
       Call  Phone     About
       Bo    555-0102  B1
+      """)
+  })
+}
+
+// C1 is a near miss, and D1's lone haul marks it as ashore.
+test "a crossing string that was never logged gets a warning" with scenarios {
+  strings = """
+    string,owner,phone,bends
+    A1,Ann,555-0101,0 0; 100 0
+    B1,Bo,VHF 68,50 -50; 50 50
+    C1,Cara,none,20 1; 20 50
+    D1,Dev,555-0104,70 -50; 70 50
+    """
+  log = "time,string,event\n2027-01-02 07:00,D1,haul\n2027-01-03 07:00,A1,set"
+  with_files(strings, log, () => {
+    expect pots("order A1") == prints("""
+      Nothing lies on A1 (Ann).
+
+      Step  String    Set               Why
+      1     A1 (Ann)  2027-01-03 07:00  requested
+
+      Nobody to call.
+
+      CHECK THE LOG: an entry may be missing.
+      String   Phone   May lie on  Why
+      B1 (Bo)  VHF 68  A1          never logged
+      """)
+  })
+}
+
+test "a trip's warnings follow its table and then the file, and skip a left string" with scenarios {
+  strings = """
+    string,owner,phone,bends
+    A1,Ann,555-0101,0 0; 100 0
+    A2,Ann,555-0101,0 500; 100 500
+    A3,Ann,555-0101,60 -10; 40 30
+    B1,Bo,555-0102,50 -50; 50 50
+    C1,Cara,555-0103,20 -50; 20 50
+    D1,Dev,555-0104,50 450; 50 550
+    """
+  log = """
+    time,string,event
+    2027-01-02 07:00,A1,set
+    2027-01-02 08:00,A2,set
+    2027-01-03 07:00,C1,set
+    2027-01-04 07:00,A1,haul
+    2027-01-04 07:30,A1,set
+    2027-01-05 07:00,A1,haul
+    2027-01-05 07:30,A1,set
+    2027-01-06 07:00,B1,set
+    """
+  with_files(strings, log, () => {
+    expect pots("trip Ann --leave A2") == prints("""
+      Trip for Ann: 1 requested, 1 in the way, 0 maybe.
+      Most out of the water at once: 2.
+      Ashore: A3.
+      Left to soak: A2.
+
+      Pile  Step  String    Set               Set back      Why
+      1     1     B1 (Bo)   2027-01-06 07:00  after step 2  lies on A1
+      1     2     A1 (Ann)  2027-01-05 07:30  at once       requested
+
+      Call  Phone     About
+      Bo    555-0102  B1
+
+      CHECK THE LOG: an entry may be missing.
+      String     Phone     May lie on  Why
+      A3 (Ann)   555-0101  B1          never logged
+      A3 (Ann)   555-0101  A1          never logged
+      C1 (Cara)  555-0103  A1          A1 was hauled from under it
       """)
   })
 }
