@@ -102,14 +102,23 @@ fn counted(count: Int, noun: Str) -> Text {
   if count == 1 { "1 {noun}" } else { "{count} {noun}s" }
 }
 
+// One more string, which would cross most of the others, but is never logged.
+const spare: List<Spot> = [(-3, -3), (3, 3), (3, -3), (-3, 3)]
+
+fn spare_row(grounds: Grounds) -> Size { grounds.seed % 7 }
+
+fn meets_spare(rope: Rope) -> Bool {
+  [0, 1].any(i => ropes_meet(rope, Rope { start: spare[i], bend: spare[i + 1], end: spare[i + 2] }))
+}
+
 fn strings_file(grounds: Grounds) -> Text {
   var rows = List<Text>()
   for i, gear in grounds.gear {
     rows.push("{names[i]},{gear.owner.called},{gear.owner.phone},{bends(gear.rope)}\n")
   }
 
-  // This one would cross most of the others, but it's never set.
-  rows.insert(grounds.seed % 7, "Spare,Di,555-4,-3 -3;3 3;3 -3;-3 3\n")
+  spare_bends = spare.map(((x, y)) => "{x} {y}").join(";")
+  rows.insert(spare_row(grounds), "Spare,Di,555-4,{spare_bends}\n")
   "string,owner,phone,bends\n{rows.join("")}"
 }
 
@@ -294,31 +303,46 @@ fn ending(all: [Gear], order: [Size], ties: Rows, skipper: Member) -> Rows {
 fn was_hauled_from_under(lower: Gear, upper: Gear) -> Bool {
   (some(since), some(haul)) = (down_since(upper), lower.haul) else return false
   sets = [lower.sets.0, lower.sets.1 else lower.sets.0]
-  ropes_meet(upper.rope, lower.rope)
-    and sets.any(set => set < since < haul and not sets.any(other => set < other < haul))
+  sets.any(set => set < since < haul and not sets.any(other => set < other < haul))
 }
 
-fn warning(all: [Gear], upper: Size, lower: Size, reason: Str) -> List<Text> {
-  [label(all, upper), all[upper].owner.phone, names[lower], reason]
-}
+// `is_logged` and `was_lifted` tell what the log shows, whether or not the strings cross.
+fn warning_table(
+  grounds: Grounds,
+  order: [Size],
+  is_logged: fn(Size) -> Bool,
+  was_lifted: fn(Size, Size) -> Bool,
+) -> Rows {
+  all = grounds.gear
+  var rows: Rows = []
+  for lower in order {
+    for upper in 0..=all.size {
+      if upper == spare_row(grounds) and meets_spare(all[lower].rope) {
+        rows.push(["Spare (Di)", "555-4", names[lower], "never logged"])
+      }
 
-fn warning_table(rows: Rows) -> Rows {
+      gear = all.get(upper) else continue
+      if upper == lower or not ropes_meet(gear.rope, all[lower].rope) { continue }
+      cells: List<Text> = [label(all, upper), gear.owner.phone, names[lower]]
+      if not is_logged(upper) { rows.push(cells + ["never logged"]) }
+      if was_lifted(upper, lower) {
+        rows.push(cells + ["{names[lower]} was hauled from under it"])
+      }
+    }
+  }
+
   title: Text = "CHECK THE LOG: an entry may be missing."
   table_of([[title], ["String", "Phone", "May lie on", "Why"]], rows)
 }
 
 fn warnings(grounds: Grounds, order: [Size]) -> Rows {
   all = recorded_gear(grounds)
-  var rows: Rows = []
-  for lower in order {
-    for upper, gear in all {
-      if upper != lower and was_hauled_from_under(all[lower], gear) {
-        rows.push(warning(all, upper, lower, "{names[lower]} was hauled from under it"))
-      }
-    }
-  }
-
-  warning_table(rows)
+  warning_table(
+    grounds,
+    order,
+    _ => true,
+    (upper, lower) => was_hauled_from_under(all[lower], all[upper]),
+  )
 }
 
 fn first_line(name: Str, must: Int, may: Int) -> Text {
@@ -617,13 +641,14 @@ test "leaving strings is like not naming them, unless that trip would haul one" 
 test "a report warns of just the strings that the log can't account for" (grounds: Grounds)
     with scenarios {
   all = grounds.gear
-  var log = "time,string,event\n2000-01-01 00:00,Spare,haul\n", rng = random.new(grounds.seed)
+  var log = "time,string,event\n", logged = Set<Size>(), rng = random.new(grounds.seed)
 
   // `lifted` has (upper, lower) from when lower is hauled from under upper until upper is touched.
   var bottom_up = List<Size>(), lifted = Set<(Size, Size)>()
   for minute in 0..rng.below(60) {
     (string, event) = (Size(rng.below(all.size)), ["set", "set", "haul"][rng.below(3)])
     log += "2000-01-01 06:{minute.zero_pad(2)},{names[string]},{event}\n"
+    logged.add(string)
     lifted.retain(((upper, _)) => upper != string)
     if bottom_up.find(string) is some(at) {
       _ = bottom_up.remove(at)
@@ -643,18 +668,15 @@ test "a report warns of just the strings that the log can't account for" (ground
     for arguments in commands {
       lines = run(arguments)
       column = lines[..4].filter_map(cells => cells.find("String"))[0]
-      var rows: Rows = []
-      for lower in lines.filter_map(cells => step_string(cells, column)) {
-        for upper, gear in all {
-          if not ropes_meet(gear.rope, all[lower].rope) { continue }
-          if lifted.has((upper, lower)) {
-            rows.push(warning(all, upper, lower, "{names[lower]} was hauled from under it"))
-          }
-        }
-      }
-
+      order = lines.filter_map(cells => step_string(cells, column))
+      expected = warning_table(
+        grounds,
+        order,
+        string => logged.has(string),
+        (upper, lower) => lifted.has((upper, lower)),
+      )
       title = lines.find_where(cells => cells.any(cell => cell.starts_with("CHECK")))
-      expect lines[title.map(at => at - 1) else lines.size..] == warning_table(rows)
+      expect lines[title.map(at => at - 1) else lines.size..] == expected
     }
   })
 }
