@@ -27,8 +27,8 @@
 10. No string is kept out of the water for a later step than that needs.
 11. A trip never tells me to haul a string that I asked to leave.
 12. I'm never sent to a neighbor's string only for the sake of one that I left.
-13. I'm warned whenever a string on my list by the log was hauled from under one that hasn't been
-    touched since.
+13. I'm warned whenever a string on my list crosses one that was never logged, or by the log was
+    hauled from under one that hasn't been touched since.
 14. If every string is logged, none is moved, and the log shows no haul from under another, I get no
     such warning.
 
@@ -59,7 +59,8 @@
 - An owner is a name and a phone, as typed. If either differs, it's someone else, who gets a call.
   The name needs a letter or a digit, so a ditto mark or a dash is a mistake. Any word is a name,
   even "unknown" or "ditto".
-- A string with no set in the log is ashore.
+- A string with no set in the log is ashore. If it has no entry at all, `order` and `trip` may warn
+  of it, but `crossings` and `check` don't.
 - A fraction of a second counts to the millisecond, and any more digits are dropped. In a minute
   whose entries all have seconds, they count as written, so 06:30:20 is before 06:30:20.5.
 - A string that crosses itself isn't reported.

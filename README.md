@@ -48,6 +48,8 @@ A string that crosses a listed one gets a row, whoever owns it, if:
 - **The listed one was hauled from under it.** It's in the water, and its last set is strictly
   between a set and a later haul of the listed string, which has no entry between those two. That
   goes by recorded times, and a reset that's logged by a `set` alone isn't a haul.
+- **It was never logged,** as can happen when a new season starts a new log. A lone `haul` is an
+  entry, so log one to mark new gear as ashore.
 
 The warning has two limits.
 - **A string that was moved may be warned of needlessly,** since the file has only where each string

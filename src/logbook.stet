@@ -140,6 +140,8 @@ pub fn histories(log: [Entry], string_count: Size) -> List<History> {
   groups.map(entries => History(entries))
 }
 
+pub fn History.is_empty(self) -> Bool { @entries.is_empty() }
+
 // Whether this string came up from under one that was set across it at `set_at` and left there.
 pub fn History.was_hauled_from_under(self, set_at: Moment) -> Bool {
   next = @entries.partition_point(entry => entry.time <= set_at)

@@ -437,7 +437,16 @@ test "an owner with nothing in the water has to name a string" with scenarios {
   with_files(morning_strings, morning_log, () => {
     write_file("log.csv", "time,string,event\n2027-01-03 06:00,A1,set")
     expect pots("trip bo") == stops(1, "the log says that Bo has no strings in the water")
-    expect pots("trip bo A1").stdout.ends_with("\nAnn   555-0101  A1\n")
+    expect pots("trip bo A1").stdout.ends_with("""
+
+      Ann   555-0101  A1
+
+      CHECK THE LOG: an entry may be missing.
+      String    Phone     May lie on  Why
+      B1 (Bo)   555-0102  A1          never logged
+      D1 (Dev)  555-0104  A1          never logged
+
+      """)
   })
 }
 
@@ -945,6 +954,15 @@ test "a trip's warnings follow its table and then the file, and skip a left stri
       A3 (Ann)   555-0101  A1          never logged
       C1 (Cara)  555-0103  A1          A1 was hauled from under it
       """)
+  })
+}
+
+test "a warning can't send a color code or add a line" with scenarios {
+  cell = "\"\u{1b}[31mB\n2\""
+  with_files("{pair_strings}\n{cell},\u{1b}[31mB,\u{1b}[31mB,0 0;1 1", pair_log, () => {
+    warning = pots("order A1").stdout.cut_text("CHECK THE LOG").1 else panic("there's a warning")
+    expect warning.count("[31mB") == 3 and not warning.contains("\u{1b}")
+    expect warning.lines().size == 3
   })
 }
 

@@ -223,7 +223,11 @@ fn warning_section(strings: [PotString], log: [Entry], water: [Laid], hauls: [Ha
   listed = hauls.map(haul => water[haul.string].position_in_file)
   rows = warnings.find(strings, log, listed).map(warning => {
     (upper, lower) = (strings[warning.upper], strings[warning.lower])
-    why = "{lower.name} was hauled from under it"
+    why: Text = match warning.reason {
+      :hauled_from_under => "{lower.name} was hauled from under it"
+      :never_logged => "never logged"
+    }
+
     row: List<Text> = [with_owner(upper), upper.owner.phone, lower.name, why]
     row
   })
