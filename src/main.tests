@@ -966,6 +966,34 @@ test "a warning can't send a color code or add a line" with scenarios {
   })
 }
 
+const three_strings = """
+  string,owner,phone,bends
+  A1,Ann,555-0101,0 0; 100 0
+  A2,Ann,555-0101,0 500; 100 500
+  A3,Ann,555-0101,0 900; 100 900
+  """
+
+const three_log = """
+  time,string,event
+  2027-01-03 07:00,A1,set
+  2027-01-03 08:00,A2,set
+  2027-01-03 09:00,A3,set
+  """
+
+fn typed_too_late(name: Str) -> CommandResult {
+  rule = "each string to leave needs its own --leave, and strings to haul go before it"
+  stops(2, "\"{name}\" comes after --leave: {rule} (see --help)")
+}
+
+test "a second name after one --leave is refused" with scenarios {
+  with_files(three_strings, three_log, () => {
+    expect pots(
+      each("trip Ann A1 A2 A3 --leave A2 A3", "trip Ann --leave A2 A3", "trip Ann --leave A2 A3 A1")
+    ) == typed_too_late("A3")
+    expect pots("trip --leave A2 Ann A1 A2").stdout.starts_with("Trip for Ann: 1 requested,")
+  })
+}
+
 // Gully passes within two meters of A1, and over where D2 lay before it was hauled.
 test "check says which proposed lines cross nothing" with scenarios {
   with_example(() => {
