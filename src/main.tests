@@ -1,4 +1,5 @@
 // These tests run the real main on a simulated machine, with the files in example/.
+import random
 import server/scenarios { CommandResult, run_command, start_command, write_file }
 
 const example_strings: [u8] = embed "../example/strings.csv"
@@ -992,6 +993,39 @@ test "a second name after one --leave is refused" with scenarios {
     ) == typed_too_late("A3")
     expect pots("trip --leave A2 Ann A1 A2").stdout.starts_with("Trip for Ann: 1 requested,")
   })
+}
+
+type Number = Int where 1 <= it <= 3
+type Numbers = List<Number> where it.size <= 3
+
+test "in any order of arguments, a string that may have been meant for --leave isn't requested" (
+  named: Numbers,
+  left: Numbers,
+  seed: u64,
+) with scenarios {
+  var rng = random.new(seed)
+  with_files(
+    three_strings,
+    three_log,
+    () => for _ in 0..5 {
+      var pieces: List<Text> = ["Ann"]
+      pieces += named.map(number => "a{number}")
+      leaves = left.map(number => "--leave{[" ", "="][rng.below(2)]}A{number}")
+      usual = pots("trip {(pieces + leaves).join(" ")}")
+      expect usual.exit_code != 2
+
+      for option in leaves + ["-s strings.csv", "--log log.csv"] {
+        pieces.insert(rng.below(pieces.size + 1), option)
+      }
+
+      last_option = pieces.find_last_where(piece => piece.starts_with("-")) else panic("there's -s")
+      if rng.below(2) == 0 { pieces.insert(last_option + 1, "--") }
+      typed = "trip {pieces.join(" ")}"
+      after_leave = (typed.cut_text("Ann").1 else "").cut_text("--leave").1 else ""
+      late = after_leave.words().first_where(word => word.starts_with("a"))
+      expect run_command(typed) == if late is some(name) { typed_too_late(name) } else { usual }
+    },
+  )
 }
 
 // Gully passes within two meters of A1, and over where D2 lay before it was hauled.
