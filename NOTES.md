@@ -86,3 +86,5 @@
   the first in the file of strings that's in the way.
 - A haul with the same recorded time as a set of its string still counts as a haul for
   `CHECK THE LOG`. It's taken to come first, so it isn't between that set and the next haul.
+- A string to request is refused if it's typed after a `--leave` that follows OWNER, even with
+  `--leave=A2`, or with another option or `--` between them. That's checked before any file is read.

@@ -130,6 +130,10 @@ D1 was listed only for A2's sake, so it's gone too, and Dev gets no call. `Ashor
 when it would have been. The trip is refused if it wouldn't have requested a string that you leave,
 or if nothing remains to request.
 
+**Name the strings to haul before any `--leave` that follows OWNER.** A name that's typed later may
+have been meant to stay down, so `trip Ann --leave A2 A3` is refused as a wrong option.
+`trip --leave A2 Ann A1 A2` is fine.
+
 **You can't leave a string that's in the way of one that you still want,** even if only a tie may
 put it there. `trip Ann A1 C1 --leave C1` is refused with `"C1" can't be left, as it must come up
 before A1`. Either haul it, or leave the strings that the refusal names too.

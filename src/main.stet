@@ -5,6 +5,7 @@ import cli
 import io
 import system
 import unicode
+import ./arguments
 import ./hauling { is_selection, with_blockers }
 import ./input
 import ./logbook { Entry }
@@ -39,6 +40,18 @@ Options is cli.Cli {
 }
 
 TripOptions is cli.Cli { leave as "--leave STRING" }
+
+fn read_options() -> Options {
+  options = cli.read<Options>("pots", reject_repeats: true)
+  typed = Env.args()
+  if options.command is :trip(..)
+      and arguments.first_late_request(typed.map(word => word[..])) is some(name) {
+    rule = "each string to leave needs its own --leave, and strings to haul go before it"
+    fail cli.invalid("pots", system.unquoted_line("\"{name}\" comes after --leave: {rule}"))
+  }
+
+  options
+}
 
 // Each one holds the message for the user.
 type Failure = refused(Text) | read_failed(Text) | write_failed(Text)
@@ -266,7 +279,7 @@ fn report_error(exit_code: u8, message: Str) -> u8 {
 }
 
 fn main() -> u8 {
-  options = cli.read<Options>("pots", reject_repeats: true) catch e { return cli.report(e) }
+  options = read_options() catch e { return cli.report(e) }
   run(options, Clock.now()) catch failure {
     return match failure {
       :refused(message) => report_error(1, message)
