@@ -1028,6 +1028,42 @@ test "in any order of arguments, a string that may have been meant for --leave i
   )
 }
 
+const misspelled_strings = """
+  string,owner,phone,bends
+  A1,Ann,555-0101,0 0; 100 0
+  A2,Anne,555-0101,0 500; 100 500
+  A3,Ann,555-0101,0 900; 100 900
+  A4,Annie,555-0101,0 1300; 100 1300
+  A5,Ann,555-0101,0 1700; 100 1700
+  """
+
+test "a trip mentions other names with the owner's phone, unless strings are named" with scenarios {
+  with_files(misspelled_strings, three_log, () => {
+    expect pots("trip Ann --leave A3") == prints("""
+      Trip for Ann: 1 requested, 0 in the way, 0 maybe.
+      Most out of the water at once: 1.
+      Ashore: A5.
+      Left to soak: A3.
+      Same phone, other name: A2 (Anne), A4 (Annie).
+
+      Pile  Step  String    Set               Set back  Why
+      1     1     A1 (Ann)  2027-01-03 07:00  at once   requested
+
+      Nobody to call.
+      """)
+    expect pots("trip --leave A3 Ann A1 A3") == prints("""
+      Trip for Ann: 1 requested, 0 in the way, 0 maybe.
+      Most out of the water at once: 1.
+      Left to soak: A3.
+
+      Pile  Step  String    Set               Set back  Why
+      1     1     A1 (Ann)  2027-01-03 07:00  at once   requested
+
+      Nobody to call.
+      """)
+  })
+}
+
 // Gully passes within two meters of A1, and over where D2 lay before it was hauled.
 test "check says which proposed lines cross nothing" with scenarios {
   with_example(() => {
