@@ -429,8 +429,19 @@ fn expect_trip(grounds: Grounds, asked: TripAsked) {
     expect run_command("-s strings -l log {trip_command(asked)}")
       == CommandResult { exit_code: 1, stderr }
   } else {
-    expect run(trip_command(asked)) == trip_report(grounds, owner, requested, asked)
+    lines = run(trip_command(asked))
+    for string, gear in all {
+      if asked.named.is_empty() and gear.owner.phone == owner.phone {
+        expect mentions(lines, names[string])
+      }
+    }
+
+    expect lines == trip_report(grounds, owner, requested, asked)
   }
+}
+
+fn mentions(lines: Rows, name: Str) -> Bool {
+  lines.any(cells => cells.join(" ").replace(",", "").replace(".", "").words().has(name))
 }
 
 test "each owner's trips match the model" (grounds: Grounds, named: Named) with scenarios {
@@ -532,6 +543,15 @@ fn trip_report(grounds: Grounds, owner: Member, requested: [Size], asked: TripAs
   if asked.named.is_empty() and ashore.size > 0 { summary.push(["Ashore: {listed(ashore)}."]) }
   if asked.leave.size > 0 {
     summary.push(["Left to soak: {listed(left_strings(asked))}."])
+  }
+
+  var sharing = List<Text>()
+  for string, gear in all {
+    if gear.owner.phone == owner.phone and gear.owner != owner { sharing.push(label(all, string)) }
+  }
+
+  if asked.named.is_empty() and sharing.size > 0 {
+    summary.push(["Same phone, other name: {sharing.join(", ")}."])
   }
 
   summary
