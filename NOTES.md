@@ -31,6 +31,7 @@
     hauled from under one that hasn't been touched since.
 14. If every string is logged, none is moved, and the log shows no haul from under another, I get no
     such warning.
+15. A trip for all my strings mentions every string that has my phone.
 
 ## Other rules
 - An entry without seconds gives its minute one time even if its string has since been hauled or
@@ -88,3 +89,5 @@
   `CHECK THE LOG`. It's taken to come first, so it isn't between that set and the next haul.
 - A string to request is refused if it's typed after a `--leave` that follows OWNER, even with
   `--leave=A2`, or with another option or `--` between them. That's checked before any file is read.
+- `Same phone, other name` compares phones as they're typed, and has a string even if it's in the
+  trip's table too.

@@ -97,6 +97,10 @@ can take the piles in any order, or skip some. Keep a string out of the water un
 step is done, or it would lie on one that has yet to come up. If you name no strings and some of
 yours are ashore, a third line such as `Ashore: A4, A6.` lists them, to help you spot a wrong log.
 
+If you name no strings, a line such as `Same phone, other name: A2 (Anne).` lists each string, ashore
+or not, that has your phone and another name. It may be yours, misspelled. But two people may share a
+phone, so the trip doesn't request it.
+
 **A trip's sets and hauls still have to be logged,** for your neighbors' strings too. `pots` writes
 nothing, and a string that's set back lies on top of all that it crosses.
 

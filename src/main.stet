@@ -205,14 +205,14 @@ fn trip(
   proved require every entry in log { entry.string < register.strings.size }
 
   // The harm: a skipper is told to haul a string that they asked to leave.
-  claim before report.trip(_, _, _, _, requested, _, _) {
+  claim before report.trip(_, _, _, _, requested, _) {
     every stop in trips.plan(water, requested) {
       not is_among(water, stop.haul.string, names_to_leave)
     }
   }
 
   // The harm: they're sent to a string that's only in the way of one that they left.
-  claim before report.trip(_, _, _, skipper, requested, _, _) {
+  claim before report.trip(_, _, _, skipper, requested, _) {
     every stop in trips.plan(water, requested) {
       any wanted in requested {
         is_asked(water, wanted, skipper, names)
@@ -223,19 +223,23 @@ fn trip(
   }
 
   // Nothing else is dropped from the request, and the report is told just what's left.
-  claim before report.trip(_, _, _, skipper, requested, _, soaking_strings) {
+  claim before report.trip(_, _, _, skipper, requested, unrequested) {
     every string in 0..water.size {
       is_left = is_among(water, string, names_to_leave)
-      soaking_strings.has(string) == is_left
+      unrequested.left.has(string) == is_left
         and requested.has(string) == (is_asked(water, string, skipper, names) and not is_left)
     }
   }
 
   owner = find_owner(register.strings, typed_owner)
-  (asked, ashore) = if names.is_empty() {
-    (owners.strings_in_water(owner, water), owners.names_ashore(owner, register.strings, water))
+  (asked, ashore, same_phone) = if names.is_empty() {
+    (
+      owners.strings_in_water(owner, water),
+      owners.names_ashore(owner, register.strings, water),
+      owners.under_other_names(owner, register.strings),
+    )
   } else {
-    (find_each_in_water(register, water, names), List<Text>())
+    (find_each_in_water(register, water, names), List<Text>(), List<PotString>())
   }
 
   left = find_left(register, water, asked, names_to_leave)
@@ -243,7 +247,14 @@ fn trip(
     fail Failure.refused("the log says that {owner.name} has no strings in the water")
   }
 
-  report.trip(register.strings, log, water, owner, without_left(water, asked, left), ashore, left)
+  report.trip(
+    register.strings,
+    log,
+    water,
+    owner,
+    without_left(water, asked, left),
+    report.Unrequested { ashore, left, same_phone },
+  )
 }
 
 fn run(options: Options, now: Moment) {

@@ -1064,6 +1064,15 @@ test "a trip mentions other names with the owner's phone, unless strings are nam
   })
 }
 
+test "another name with the owner's phone can't send a color code or add a line" with scenarios {
+  cell = "\"\u{1b}[31mB\n2\""
+  with_files("{three_strings}\n{cell},{cell},555-0101,0 5;1 5", three_log, () => {
+    summary = pots("trip Ann").stdout.cut_text("\n\n").0
+    expect summary.count("[31mB") == 2 and not summary.contains("\u{1b}")
+    expect summary.lines().size == 3
+  })
+}
+
 // Gully passes within two meters of A1, and over where D2 lay before it was hauled.
 test "check says which proposed lines cross nothing" with scenarios {
   with_example(() => {

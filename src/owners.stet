@@ -49,3 +49,8 @@ pub fn names_ashore(owner: Owner, strings: [PotString], water: [Laid]) -> List<T
     .filter(string => string.owner == owner and not in_water.has(string.name))
     .map(string => string.name)
 }
+
+// Returns the strings with this owner's phone and another name, which may be a misspelling.
+pub fn under_other_names(owner: Owner, strings: [PotString]) -> List<PotString> {
+  strings.filter(string => string.owner.phone == owner.phone and string.owner.name != owner.name)
+}

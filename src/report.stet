@@ -91,17 +91,20 @@ fn order_summary(requested: PotString, sure: Int, unsure: Int) -> Text {
   }
 }
 
+// The strings that a trip mentions under its counts, though it doesn't request them.
+pub data Unrequested { ashore: List<Text>, left: List<Size>, same_phone: List<PotString> }
+
 pub fn trip(
   strings: [PotString],
   log: [Entry],
   water: [Laid],
   owner: Owner,
   requested: [Size],
-  ashore: [Text],
-  left: [Size],
+  unrequested: Unrequested,
 ) -> Text {
   proved require seabed.is_from(water, strings), every entry in log { entry.string < strings.size }
-  proved require hauling.is_selection(water, requested), hauling.is_selection(water, left)
+  proved require hauling.is_selection(water, requested)
+  proved require hauling.is_selection(water, unrequested.left)
   claim before call_rows(_, _, skipper) { skipper == owner }
   claim before trips.plan(_, planned) { planned == requested }
 
@@ -112,8 +115,14 @@ pub fn trip(
   counts = "{requested.size.with_commas()} requested, {in_the_way.with_commas()} in the way"
   var summary = safe_line("Trip for {owner.name}: {counts}, {maybe.with_commas()} maybe.")
   summary += "Most out of the water at once: {trips.most_out(stops).with_commas()}.\n"
+
+  Unrequested { ashore, left, same_phone } = unrequested
   if not ashore.is_empty() { summary += safe_line("Ashore: {ashore.join(", ")}.") }
   if not left.is_empty() { summary += safe_line("Left to soak: {names(water, left)}.") }
+  if not same_phone.is_empty() {
+    labels = same_phone.map(string => with_owner(string))
+    summary += safe_line("Same phone, other name: {labels.join(", ")}.")
+  }
 
   rows = stops.map(stop => stop_row(water, stop, requested.has(stop.haul.string)))
   summary
