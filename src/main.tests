@@ -1073,6 +1073,13 @@ test "another name with the owner's phone can't send a color code or add a line"
   })
 }
 
+test "a ditto mark isn't a phone" with scenarios {
+  with_files(pair_strings.replace("555-0102", `""""`), pair_log, () => {
+    expect pots("order A1")
+      == stops(1, `strings.csv, line 3: the phone needs a letter or a digit, and not just "`)
+  })
+}
+
 // Gully passes within two meters of A1, and over where D2 lay before it was hauled.
 test "check says which proposed lines cross nothing" with scenarios {
   with_example(() => {
