@@ -6,11 +6,14 @@ import ./logbook { Entry, WrittenEntry, is_current_set, is_surely_after }
 // A mark such as a ditto or a dash names nobody, and would make one owner of all who wrote it.
 pub type OwnerName = Text where has_letter_or_digit(it)
 
+// Nor can anybody be called at such a mark.
+pub type Phone = Text where has_letter_or_digit(it)
+
 fn has_letter_or_digit(text: Str) -> Bool {
   text.char_list().any(c => unicode.is_letter(c) or unicode.is_digit(c))
 }
 
-pub data Owner { name: OwnerName, phone: Text }
+pub data Owner { name: OwnerName, phone: Phone }
 pub data PotString { name: Text, owner: Owner, line: Line }
 
 // A string that's in the water. Other modules refer to one by its position in a list, `water`.
