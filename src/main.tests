@@ -1008,15 +1008,17 @@ test "in any order of arguments, a string that may have been meant for --leave i
     three_strings,
     three_log,
     () => for _ in 0..5 {
+      requests = named.map(number => "a{number}")
       var pieces: List<Text> = ["Ann"]
-      pieces += named.map(number => "a{number}")
+      pieces += requests
       leaves = left.map(number => "--leave{[" ", "="][rng.below(2)]}A{number}")
-      usual = pots("trip {(pieces + leaves).join(" ")}")
-      expect usual.exit_code != 2
-
       for option in leaves + ["-s strings.csv", "--log log.csv"] {
         pieces.insert(rng.below(pieces.size + 1), option)
       }
+
+      options = pieces.filter(piece => piece.starts_with("--leave"))
+      usual = pots("trip Ann {(requests + options).join(" ")}")
+      expect usual.exit_code != 2
 
       last_option = pieces.find_last_where(piece => piece.starts_with("-")) else panic("there's -s")
       if rng.below(2) == 0 { pieces.insert(last_option + 1, "--") }
