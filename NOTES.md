@@ -58,8 +58,8 @@
 - Empty rows are skipped, even above the header. Only a needed column has to have a name of its own.
 - Names of strings and proposals, column names and events are matched whatever their case.
 - An owner is a name and a phone, as typed. If either differs, it's someone else, who gets a call.
-  The name needs a letter or a digit, so a ditto mark or a dash is a mistake. Any word is a name,
-  even "unknown" or "ditto".
+  Each needs a letter or a digit, so a ditto mark or a dash is a mistake. Any word will do for
+  either, even "unknown" or "ditto".
 - A string with no set in the log is ashore. If it has no entry at all, `order` and `trip` may warn
   of it, but `crossings` and `check` don't.
 - A fraction of a second counts to the millisecond, and any more digits are dropped. In a minute

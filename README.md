@@ -151,7 +151,8 @@ Each is CSV in UTF-8, with a header. Columns may come in any order, and others a
 | Log | `time,string,event` | `2027-01-03 07:00,A1,set` |
 | Proposals | `line,bends` | `North,0 700; 600 700` |
 
-- An owner's name needs a letter or a digit, so write it out in place of a ditto mark.
+- An owner's name and phone each need a letter or a digit, so write them out in place of a ditto
+  mark or a dash. `none` and `VHF 68` will do as phones.
 - Bends are two or more points from one end to the other, each in whole meters east and north of an
   origin that everyone shares, from -1,000,000,000 to 1,000,000,000.
 - An event is `set` or `haul`. To reset a string, log another `set`. Rows may come in any order.

@@ -6,7 +6,7 @@ import ./geometry { Coordinate, Point, max_coordinate }
 import ./lines { Bends, Line }
 import ./logbook { Event, WrittenEntry }
 import ./proposals { Proposal }
-import ./seabed { Owner, OwnerName, PotString }
+import ./seabed { Owner, OwnerName, Phone, PotString }
 import ./sheets { Row }
 
 // The position of each row so far, by its name in lower case.
@@ -96,7 +96,10 @@ pub fn read_proposals(text: Str) -> List<Proposal> {
 fn read_owner(row: Row) -> Owner {
   typed = row.cell("owner")
   name = OwnerName.of(typed) else fail row.mistake("the owner needs a name, and not just {typed}")
-  Owner { name, phone: row.cell("phone") }
+  number = row.cell("phone")
+  phone = Phone.of(number)
+    else fail row.mistake("the phone needs a letter or a digit, and not just {number}")
+  Owner { name, phone }
 }
 
 fn read_line(row: Row) -> Line {

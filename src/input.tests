@@ -148,10 +148,17 @@ test "a mistake in the strings is refused, with its line" {
 }
 
 test "an owner's name may be in any script, or a boat's number, but not just a mark" {
-  expect strings_mistake("{header}A,{each("Å", "林", "1042", "(Bo)")},-,0 0;1 1") == "none"
+  expect strings_mistake("{header}A,{each("Å", "林", "1042", "(Bo)")},1,0 0;1 1") == "none"
   mark = each("-", "?", "''", "”", "\u{3003}")
   expect strings_mistake("{header}A,{mark},1,0 0;1 1")
     == "2: the owner needs a name, and not just {mark}"
+}
+
+test "a phone may be any word or number, but not just a mark" {
+  expect strings_mistake("{header}A,Bo,{each("none", "VHF 68", "+47", "٥٥٥")},0 0;1 1") == "none"
+  mark = each("-", "?", "''", "”", "\u{3003}", "( ) -")
+  expect strings_mistake("{header}A,Bo,{mark},0 0;1 1")
+    == "2: the phone needs a letter or a digit, and not just {mark}"
 }
 
 test "a cell with nothing to see in it is blank" {
