@@ -1,11 +1,9 @@
 # Notes
 
 ## Open questions
-- **What if a string that's left is in the way of one that's still requested?** The ticket doesn't
-  say. Hauling it would break rule 11, and hauling from under it would break rules 1 and 9, so the
-  trip is refused, even if only a tie puts it in the way. The refusal names the requested strings
-  that it holds down, so that the skipper can leave those too. The alternative is to drop them from
-  the trip, and say so in the report.
+- **Should a refused trip mention other names with my phone?** If Ann's only string in the water is
+  under `Anne`, `trip Ann` still says that Ann has no strings in the water. Rule 15 is taken to be
+  about a trip that's printed. The alternative is to add `Same phone, other name` to that refusal.
 
 ## Rules that must always hold
 1. I'm never told to haul a string before one that lies on top of it, and no such string is left
@@ -32,6 +30,8 @@
 14. If every string is logged, none is moved, and the log shows no haul from under another, I get no
     such warning.
 15. A trip for all my strings mentions every string that has my phone.
+16. A trip is refused if a left string is in the way of one that's still requested, even by a tie,
+    and the refusal names what it holds down.
 
 ## Other rules
 - An entry without seconds gives its minute one time even if its string has since been hauled or
