@@ -114,7 +114,7 @@ pub fn current_sets(log: [Entry], string_count: Size) -> List<Entry> {
 
 // One string's entries, earliest first. At one time a haul comes before a set, as in a reset.
 // `down_since` is the time of its current set, if it's in the water.
-pub type History { entries: List<Entry>, pub readonly down_since: Moment? }
+pub type History { entries: List<Entry>, last_haul: Moment?, pub readonly down_since: Moment? }
 
 fn Entry.is_before(self, other: Entry) -> Bool {
   @time < other.time or (@time == other.time and @event == :haul and other.event == :set)
@@ -128,7 +128,8 @@ fn History.new(take entries: List<Entry>) -> History {
     none
   }
 
-  History { entries, down_since }
+  last_haul = entries.last_where(entry => entry.event == :haul)?.time
+  History { entries, last_haul, down_since }
 }
 
 // Returns the history of each string, in the order of the strings.
@@ -144,6 +145,10 @@ pub fn History.is_empty(self) -> Bool { @entries.is_empty() }
 
 // Whether this string came up from under one that was set across it at `set_at` and left there.
 pub fn History.was_hauled_from_under(self, set_at: Moment) -> Bool {
+  // This is asked of every pair of strings, so it's worth saving the search where that's easy.
+  last_haul = @last_haul else return false
+  if last_haul <= set_at { return false }
+
   next = @entries.partition_point(entry => entry.time <= set_at)
   0 < next < @entries.size
     and @entries[next - 1].event == :set

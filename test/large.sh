@@ -40,6 +40,8 @@ pots trip 'Owner 0'
 expect_lines $((count - 1)) 'after step .*lies on'
 expect_lines 1 "^1  *$count  *S0 .*at once  *requested$"
 expect_lines 1 '^Most out of the water at once: 2\.$'
+expect_lines 1 '^Same phone, other name: S1 (Owner 1), .*, S199 (Owner 199), S201 (Owner 1), '
+expect_lines 0 'CHECK THE LOG'
 expect_lines 199 '^Owner '
 
 # Each of Owner 0's strings holds down all those before it, so only the first ones can be left.
@@ -65,6 +67,22 @@ minutes=$(((count + 59) / 60))
 pots order S0
 expect_lines $((minutes - 1)) 'lies on'
 expect_lines 1 "^$minutes  *S0 .*requested; UNCERTAIN with S1$"
+
+# In a new log, every third string is hauled from under the next, and the one before has no entry.
+awk -v count="$count" 'BEGIN {
+  print "time,string,event"
+  for (i = 0; i < count; i++) {
+    if (i % 3 == 2) continue
+    for (day = 1; day <= 3; day++) {
+      printf "2020-01-%02d 06:%02d,S%d,%s\n", day, i % 3, i, (day == 2 ? "haul" : "set")
+      if (i % 3 == 1) break
+    }
+  }
+}' > log.csv
+
+pots trip 'Owner 0' $(awk -v count="$count" 'BEGIN { for (i = 0; i < count; i += 3) print "S" i }')
+expect_lines $(((count + 1) / 3)) 'was hauled from under it$'
+expect_lines $(((count - 1) / 3)) 'never logged$'
 
 # One owner's strings, all set at one time in slanting lanes, so that each pair has to be compared.
 awk -v count="$count" 'BEGIN {
