@@ -112,15 +112,50 @@ pub fn current_sets(log: [Entry], string_count: Size) -> List<Entry> {
   sets
 }
 
+pub spec fn is_logged(log: [Entry], string: Size) -> Bool {
+  any entry in log { entry.string == string }
+}
+
+// Whether these are a set and a haul of one string, with no entry for it between them.
+pub spec fn is_one_soak(log: [Entry], set: Entry, haul: Entry) -> Bool {
+  set.event == :set and haul.event == :haul and set.string == haul.string and every other in log {
+    if other.string == set.string { not (set.time < other.time < haul.time) }
+  }
+}
+
 // One string's entries, earliest first. At one time a haul comes before a set, as in a reset.
 // `down_since` is the time of its current set, if it's in the water.
 pub type History { entries: List<Entry>, last_haul: Moment?, pub readonly down_since: Moment? }
+  claim every i in 0..@entries.size {
+    every j in 0..i { not @entries[i].is_before(@entries[j]) }
+  }
+
+  claim every entry in @entries {
+    if entry.event == :haul { @last_haul is some(last) and entry.time <= last }
+  }
+
+pub spec fn History.is_of(self, log: [Entry], string: Size) -> Bool {
+  (every entry: Entry {
+    @entries.has(entry) == (log.has(entry) and entry.string == string)
+  })
+    and every time: Moment {
+      set = Entry { string, time, event: :set }
+      (@down_since == time) == (log.has(set) and is_current_set(log, set))
+    }
+}
 
 fn Entry.is_before(self, other: Entry) -> Bool {
   @time < other.time or (@time == other.time and @event == :haul and other.event == :set)
 }
 
 fn History.new(take entries: List<Entry>) -> History {
+  claim every entry: Entry { result.entries.has(entry) == (old entries).has(entry) }
+  claim every time: Moment {
+    (result.down_since == time)
+      == ((any entry in old entries { entry.event == :set and entry.time == time })
+        and every entry in old entries { entry.time <= time })
+  }
+
   entries.sort_with((one, other) => one.is_before(other))
   down_since = if entries.last() is some(last) and last.event == :set {
     some(last.time)
@@ -135,9 +170,20 @@ fn History.new(take entries: List<Entry>) -> History {
 // Returns the history of each string, in the order of the strings.
 pub fn histories(log: [Entry], string_count: Size) -> List<History> {
   proved require every entry in log { entry.string < string_count }
+  claim result.size == string_count
+  claim every string, history in result { history.is_of(log, string) }
 
   var groups = List<List<Entry>>.filled(string_count, [])
-  for entry in log { groups[entry.string].push(entry) }
+  for at, entry in log {
+    invariant every string, group in groups {
+      every other: Entry {
+        group.has(other) == (log[..at].has(other) and other.string == string)
+      }
+    }
+
+    groups[entry.string].push(entry)
+  }
+
   groups.map(entries => History(entries))
 }
 
@@ -145,6 +191,15 @@ pub fn History.is_empty(self) -> Bool { @entries.is_empty() }
 
 // Whether this string came up from under one that was set across it at `set_at` and left there.
 pub fn History.was_hauled_from_under(self, set_at: Moment) -> Bool {
+  claim result == any set in @entries {
+    any haul in @entries {
+      set.event == :set
+        and haul.event == :haul
+        and set.time < set_at < haul.time
+        and every other in @entries { not (set.time < other.time < haul.time) }
+    }
+  }
+
   // This is asked of every pair of strings, so it's worth saving the search where that's easy.
   last_haul = @last_haul else return false
   if last_haul <= set_at { return false }

@@ -231,6 +231,19 @@ fn trip(
     }
   }
 
+  // The harm: a string with the skipper's phone is forgotten on a trip for all of theirs.
+  claim before report.trip(_, _, _, skipper, requested, unrequested) {
+    every string in register.strings {
+      if names.is_empty() and string.owner.phone == skipper.phone {
+        unrequested.same_phone.has(string)
+          or unrequested.ashore.has(string.name)
+          or any at, laid in water {
+            laid.string == string and (requested.has(at) or unrequested.left.has(at))
+          }
+      }
+    }
+  }
+
   owner = find_owner(register.strings, typed_owner)
   (asked, ashore, same_phone) = if names.is_empty() {
     (

@@ -69,6 +69,8 @@ pub fn order(strings: [PotString], log: [Entry], water: [Laid], requested: Size)
   // These steps aren't needed, but they make the proof several times as quick.
   prove sure == listed.count(string => string != requested and needed.has(string))
   prove unsure == listed.count(string => not needed.has(string))
+  prove needed.has(requested)
+  prove (sure == 0 and unsure == 0) == every string in listed { string == requested }
   prove (sure == 0 and unsure == 0) == hauling.is_free(water, requested)
 
   order_summary(water[requested].string, sure, unsure)

@@ -55,7 +55,7 @@ pub fn in_water(strings: [PotString], log: [Entry]) -> List<Laid> {
   })
 }
 
-spec fn laid_by(strings: [PotString], entry: Entry) -> Laid {
+pub spec fn laid_by(strings: [PotString], entry: Entry) -> Laid {
   require entry.string < strings.size
 
   Laid { string: strings[entry.string], position_in_file: entry.string, set_at: entry.time }

@@ -1,5 +1,6 @@
 // Strings that may lie on a listed one though the log doesn't say so, as an entry may be missing.
-import ./logbook { Entry, History }
+import ./lines { lines_cross }
+import ./logbook { Entry, History, is_current_set, is_logged, is_one_soak }
 import ./seabed { PotString }
 
 pub type Reason = hauled_from_under | never_logged
@@ -7,15 +8,54 @@ pub type Reason = hauled_from_under | never_logged
 // `upper` may lie on `lower`. Both are positions in the file of strings.
 pub data Warning { upper: Size, lower: Size, reason: Reason }
 
+// Whether the log gives this reason to warn, if the two strings cross.
+spec fn is_in_log(log: [Entry], warning: Warning) -> Bool {
+  opaque
+  match warning.reason {
+    :never_logged => not is_logged(log, warning.upper)
+    :hauled_from_under => any last in log {
+      last.string == warning.upper and is_current_set(log, last) and any set in log {
+        any haul in log {
+          set.string == warning.lower
+            and is_one_soak(log, set, haul)
+            and set.time < last.time < haul.time
+        }
+      }
+    }
+  }
+}
+
+spec fn is_due(strings: [PotString], log: [Entry], warning: Warning) -> Bool {
+  warning.upper < strings.size
+    and warning.lower < strings.size
+    and lines_cross(strings[warning.upper].line, strings[warning.lower].line)
+    and is_in_log(log, warning)
+}
+
 // Returns the warnings about each listed string in turn, in the order of the file.
 pub fn find(strings: [PotString], log: [Entry], listed: [Size]) -> List<Warning> {
   proved require every entry in log { entry.string < strings.size }
   proved require every lower in listed { lower < strings.size }
+  claim every warning: Warning {
+    result.has(warning) == (listed.has(warning.lower) and is_due(strings, log, warning))
+  }
 
   histories = logbook.histories(log, strings.size)
   var found = List<Warning>()
-  for lower in listed {
+  for at, lower in listed {
+    invariant every warning: Warning {
+      found.has(warning) == (listed[..at].has(warning.lower) and is_due(strings, log, warning))
+    }
+
     for upper, string in strings {
+      invariant every warning: Warning {
+        is_done =
+          listed[..at].has(warning.lower) or (warning.lower == lower and warning.upper < upper)
+        found.has(warning) == (is_done and is_due(strings, log, warning))
+      }
+
+      proof histories_agree_with_log(log, histories, upper, lower)
+
       // The log is asked first, since comparing two long lines can take far longer.
       reason = reason_to_warn(histories[upper], histories[lower]) else continue
       if string.line.crosses(strings[lower].line) { found.push(Warning { upper, lower, reason }) }
@@ -28,4 +68,40 @@ pub fn find(strings: [PotString], log: [Entry], listed: [Size]) -> List<Warning>
 fn reason_to_warn(upper: History, lower: History) -> Reason? {
   if upper.is_empty() { return :never_logged }
   if lower.was_hauled_from_under(try upper.down_since) { :hauled_from_under } else { none }
+}
+
+proof fn histories_agree_with_log(log: [Entry], histories: [History], upper: Size, lower: Size) {
+  require upper < histories.size and histories[upper].is_of(log, upper)
+  require lower < histories.size and histories[lower].is_of(log, lower)
+  claim every reason: Reason {
+    (reason_to_warn(histories[upper], histories[lower]) == reason)
+      == is_in_log(log, Warning { upper, lower, reason })
+  }
+}
+
+// The harm: the log once had `upper` lying on `lower`, the next entry for either was a haul of
+// `lower`, and `upper` has had none since, yet nobody is warned. Other entries make no difference.
+pub proof fn haul_from_under_is_never_forgotten(
+  strings: [PotString],
+  log: [Entry],
+  listed: [Size],
+  upper: Entry,
+  lower: Entry,
+  haul: Entry,
+) {
+  require every entry in log { entry.string < strings.size }
+  require every string in listed { string < strings.size }
+  require log.has(upper), log.has(lower), log.has(haul), listed.has(lower.string)
+
+  spec earlier = log.filter(entry => entry.time < haul.time)
+
+  require earlier.has(upper), is_current_set(earlier, upper), is_current_set(earlier, lower)
+  require seabed.lies_on(seabed.laid_by(strings, upper), seabed.laid_by(strings, lower))
+  require haul.string == lower.string, haul.event == :haul
+  require every entry in log {
+    if entry.string == upper.string { entry.time < haul.time }
+  }
+
+  claim find(strings, log, listed)
+    .has(Warning { upper: upper.string, lower: lower.string, reason: :hauled_from_under })
 }
