@@ -97,9 +97,9 @@ can take the piles in any order, or skip some. Keep a string out of the water un
 step is done, or it would lie on one that has yet to come up. If you name no strings and some of
 yours are ashore, a third line such as `Ashore: A4, A6.` lists them, to help you spot a wrong log.
 
-If you name no strings, a line such as `Same phone, other name: A2 (Anne).` lists each string, ashore
-or not, that has your phone and another name. It may be yours, misspelled. But two people may share a
-phone, so the trip doesn't request it.
+If you name no strings, a line such as `Same phone, other name: A2 (Anne).` lists each string,
+ashore or not, that has your phone and another name. It may be yours, misspelled. But two people may
+share a phone, so the trip doesn't request it.
 
 **A trip's sets and hauls still have to be logged,** for your neighbors' strings too. `pots` writes
 nothing, and a string that's set back lies on top of all that it crosses.
@@ -190,6 +190,7 @@ calls are made from its whole list.
 **The water**
 - Two lines count as crossing exactly when they share a point, so a near miss never does.
 - No two strings have the same name, and a name finds its own string and no other.
+- Each owner's name and phone has a letter or a digit.
 - No report rests on an entry that's more than 24 hours ahead of the clock's reading.
 - An entry's recorded time is the start of its minute if any entry in that minute lacks seconds, and
   is otherwise as written.
@@ -223,6 +224,8 @@ calls are made from its whole list.
 **A trip**
 - OWNER is found exactly when it fits one owner. All of an owner's strings are found, and sorted
   rightly into those in the water and those ashore.
+- If you name no strings, each string with your phone is requested, or is in the list for `Ashore`,
+  `Left to soak` or `Same phone, other name`.
 - The strings that you name are found, once each, exactly when they're all in the water.
 - The list has just what `order` lists for the requested strings, once each. A string is `maybe`
   just when each order that lists it marks it so.
@@ -248,6 +251,12 @@ calls are made from its whole list.
   All that's proved of a trip above still holds.
 - The strings to leave pass their checks exactly when each would have been requested, some other
   string remains, and none is in the way of one that remains, even through a tie.
+
+**Warnings**
+- Given a list of strings, the warnings are exactly those of the two rules above, each with its
+  reason. So there are none if every string is logged and the log shows no haul from under another.
+- If the log once had a string lying on a listed one, which was then hauled, and the upper one has
+  had no entry since, there's a warning, however often the listed one has been set and hauled since.
 
 **Proposals**
 - A proposed line is given exactly the strings in the water that it would cross, and the other
@@ -281,20 +290,25 @@ src/sheets.stet.
   - that strings keep the file's order, or the order that you typed, wherever they should, and that
     the names in a cell follow the table
   - that the first line's three counts are right, and `Ashore` and `Left to soak` are shown when
-    they should be.
+    they should be
+  - that `Same phone, other name` has no other strings, and isn't shown if you name some
+  - that a string to request is refused after OWNER's `--leave`, with the arguments in any order.
+- **The table of warnings:** that it's made from a report's whole list, in the report's order and
+  then the file's, with no row twice. It's compared with the same model, and with what each haul
+  lifts when generated logs are followed on a model seabed.
 - **That no place is left out, and that an overlap is given in full.** The printed places are
   compared with exact fractions, on generated lines of every size.
 - **Reading the clock, accepting an entry up to a day ahead, the options, the exit codes and keeping
   control codes off the terminal,** by examples.
 
 Time grows with the square of the number of strings. With 5,000 strings and 100,000 log entries,
-each command took under a second, and with ten times as many, up to 33 seconds and 86 MB, or for a
-trip 51 seconds and 93 MB. The 86 MB rose to 106 when each entry had a minute of its own, without
-seconds.
+each command took under a second, and with ten times as many, up to 50 seconds and 146 MB, or for a
+trip 77 seconds and 176 MB.
 
 A trip for 5,000 scattered strings of 11 bends took 0.4 seconds. With all of them side by side in
 slanting lanes it took 3, and 12 if they were also one pile with one recorded time. A grid of 2,500
 across 2,500 took 1 second, or 5 seconds and 1.5 GB if each of its six million crossings was a tie.
+If each was a warning, it took 3 seconds and 1.7 GB.
 
 `--leave` costs one more search, which added about a tenth or less to a trip along a chain of 5,000
 or 50,000 strings.
