@@ -1228,3 +1228,206 @@ test "a reader that goes away ends the tool with 141" with scenarios {
     expect process.wait_for_exit(1m) == 141
   })
 }
+
+test "crossings counts a touch and gives each place, but not a near miss or a string's own loop"
+    with scenarios {
+  strings = """
+    string,owner,phone,bends
+    D2,Dev,555-0104,10 -50; 10 50
+    A1,Ann,555-0101,0 0; 400 0
+    B1,Bo,555-0102,100 -50; 100 0; 200 0; 200 50
+    C1,Cara,555-0103,300 0; 300 80
+    C2,Cara,555-0103,350 -10; 351 20; 390 -10
+    D1,Dev,555-0104,50 1; 50 100; 20 60; 80 60
+    """
+  log = """
+    time,string,event
+    2027-01-02 06:00,D2,set
+    2027-01-03 07:00,A1,set
+    2027-01-04 07:00,B1,set
+    2027-01-02 07:00,C1,set
+    2027-01-04 08:00,C2,set
+    2027-01-04 09:00,D1,set
+    2027-01-02 09:00,D2,haul
+    """
+  with_files(strings, log, () => {
+    expect pots("crossings") == prints("""
+      5 strings in the water, with 3 crossing pairs.
+
+      On top     Underneath  Where
+      A1 (Ann)   C1 (Cara)   crosses at (300 0)
+      B1 (Bo)    A1 (Ann)    overlaps (100 0) to (200 0)
+      C2 (Cara)  A1 (Ann)    crosses at (350 0), crosses at (377 0)
+      """)
+  })
+}
+
+test "check goes by what's in the water, even for a proposal with a string's name" with scenarios {
+  strings = """
+    string,owner,phone,bends
+    C1,Cara,555-0103,0 200; 400 200
+    A1,Ann,555-0101,0 0; 400 0
+    B1,Bo,555-0102,0 100; 400 100
+    """
+  log = """
+    time,string,event
+    2027-01-03 07:00,A1,set
+    2027-01-03 08:00,B1,set
+    2027-01-04 08:00,B1,haul
+    """
+  with_files(strings, log, () => {
+    write_file(
+      "proposals.csv",
+      """
+        line,bends
+        A1,50 -50; 50 50
+        Inner,100 1; 100 300
+        Outer,0 300; 400 300
+        Far,900 0; 900 400
+        """,
+    )
+    expect pots("check proposals.csv") == prints("""
+      4 proposed lines, with 3 clear of everything in the water.
+
+      Line   Result
+      A1     crosses A1 (Ann)
+      Inner  clear; would meet proposed Outer
+      Outer  clear; would meet proposed Inner
+      Far    clear
+      """)
+  })
+}
+
+test "untidy files are read, and a haul at the time of a reset still gets a warning"
+    with scenarios {
+  rows = """
+    Bends,Pots, String ,Owner,Phone
+    900 0; 900 100,20,D1,Dev,555-0104
+    80 -50; 80 50,20,D2,Dev,555-0104
+    ,,,,
+    50 -50;50 50,30, B1 ,"Lee, Bo",VHF 68
+    0 0; 100 0,40,A1,Ann,555-0101
+    20 -50; 20 50,,C1,Cara,555-0103
+    """
+  strings = "{rows}\n".replace("\n", "\r\n")
+  log = """
+    event,string,time,note
+    Set,a1,2027-01-05 07:00,
+    set,A1,2027-01-03T07:00,"fog, then sun"
+
+    SET,b1,2027-01-04 07:00,
+    Haul,A1,2027-01-05 07:00:40,
+    set,C1,2027-01-06 07:00,
+    haul,D1,2027-01-02 07:00,new gear
+    """
+  with_files(strings, log, () => {
+    expect pots("order a1") == prints("""
+      1 string must come up before A1 (Ann).
+
+      Step  String     Set               Why
+      1     C1 (Cara)  2027-01-06 07:00  lies on A1
+      2     A1 (Ann)   2027-01-05 07:00  requested
+
+      Call  Phone     About
+      Cara  555-0103  C1
+
+      CHECK THE LOG: an entry may be missing.
+      String        Phone     May lie on  Why
+      D2 (Dev)      555-0104  A1          never logged
+      B1 (Lee, Bo)  VHF 68    A1          A1 was hauled from under it
+      """)
+  })
+}
+
+test "another name is mentioned even if it's in the table, but only with the phone as it's typed"
+    with scenarios {
+  strings = """
+    string,owner,phone,bends
+    A4,Ann,555-0101,0 900; 100 900
+    A1,Ann,555-0101,0 0; 100 0
+    A2,Anne,555-0101,50 -50; 50 50
+    A3,Ann,555-0101,0 500; 100 500
+    A5,Ann Lee,555 0101,0 700; 100 700
+    """
+  log = """
+    time,string,event
+    2027-01-02 07:00,A4,haul
+    2027-01-03 07:00,A1,set
+    2027-01-04 07:00,A2,set
+    2027-01-04 08:00,A3,set
+    2027-01-04 09:00,A5,set
+    """
+  with_files(strings, log, () => {
+    expect pots("trip Ann --leave=A3") == prints("""
+      Trip for Ann: 1 requested, 1 in the way, 0 maybe.
+      Most out of the water at once: 2.
+      Ashore: A4.
+      Left to soak: A3.
+      Same phone, other name: A2 (Anne).
+
+      Pile  Step  String     Set               Set back      Why
+      1     1     A2 (Anne)  2027-01-04 07:00  after step 2  lies on A1
+      1     2     A1 (Ann)   2027-01-03 07:00  at once       requested
+
+      Call  Phone     About
+      Anne  555-0101  A2
+      """)
+  })
+}
+
+test "a refused trip doesn't mention other names with the owner's phone" with scenarios {
+  strings = """
+    string,owner,phone,bends
+    A1,Ann,555-0101,0 0; 100 0
+    A2,Anne,555-0101,0 500; 100 500
+    """
+  log = """
+    time,string,event
+    2027-01-02 07:00,A1,set
+    2027-01-03 07:00,A1,haul
+    2027-01-04 07:00,A2,set
+    """
+  with_files(strings, log, () => {
+    expect pots("trip Ann") == stops(1, "the log says that Ann has no strings in the water")
+  })
+}
+
+const held_strings = """
+  string,owner,phone,bends
+  D1,Dev,555-0104,900 0; 900 100
+  A1,Ann,555-0101,0 0; 400 0
+  A2,Ann,555-0101,200 -100; 200 300
+  A3,Ann,555-0101,0 200; 400 200
+  """
+
+const held_log = """
+  time,string,event
+  2027-01-02 07:00,D1,haul
+  2027-01-03 07:00,A1,set
+  2027-01-04 07:00,A2,set
+  2027-01-04 07:00,A3,set
+  """
+
+test "a refusal tells what a left string holds down from what it may" with scenarios {
+  with_files(held_strings, held_log, () => {
+    uncertain = "may have to come up before A3 (a tie makes that UNCERTAIN)"
+    expect pots("trip Ann --leave A2")
+      == stops(1, "\"A2\" can't be left, as it must come up before A1, and {uncertain}")
+  })
+}
+
+test "a name after --leave is refused before any file is read" with scenarios {
+  with_files(held_strings, held_log, () => {
+    expect run_command("-s strings.csv trip Ann --leave=A2 -l missing.csv A3")
+      == typed_too_late("A3")
+  })
+}
+
+test "a mistyped year is refused on the log's last line too" with scenarios {
+  with_files(pair_strings, "{pair_log}\n2072-01-02 07:00,B1,haul\n", () => {
+    expect pots("order A1") == stops(
+      1,
+      `log.csv, line 4: "2072-01-02 07:00" is in the future (this computer's date is 2027-03-01)`,
+    )
+  })
+}
