@@ -4,7 +4,7 @@ import time
 import unicode
 import ./geometry { Coordinate, Point, max_coordinate }
 import ./lines { Bends, Line }
-import ./logbook { Event, WrittenEntry }
+import ./logbook { Event, StringId, WrittenEntry }
 import ./proposals { Proposal }
 import ./seabed { Owner, OwnerName, Phone, PotString }
 import ./sheets { Row }
@@ -31,14 +31,14 @@ pub type Register { pub readonly strings: List<PotString>, names: Names }
   claim @names.is_index_of(@strings)
   claim @strings.all_distinct(string => string.name)
 
-// Returns the position of the string with this name, whatever its case.
-pub fn Register.find(self, name: Str) -> Size? {
-  claim if result is some(at) { at < @strings.size }
+// Returns the string with this name, whatever its case.
+pub fn Register.find(self, name: Str) -> StringId? {
+  claim if result is some(id) { id.value < @strings.size }
   claim every at, string in @strings {
-    (result == at) == (unicode.name_key(string.name) == unicode.name_key(name))
+    (result == StringId(at)) == (unicode.name_key(string.name) == unicode.name_key(name))
   }
 
-  @names.positions.get(unicode.name_key(name))
+  StringId(try @names.positions.get(unicode.name_key(name)))
 }
 
 pub fn read_strings(text: Str) -> Register {
@@ -57,7 +57,7 @@ pub fn read_strings(text: Str) -> Register {
 pub fn read_log(text: Str, register: Register, now: Moment) -> List<WrittenEntry> {
   claim if succeeds {
     every entry in result {
-      entry.string < register.strings.size and not entry.is_in_future(now)
+      entry.string.value < register.strings.size and not entry.is_in_future(now)
     }
   }
 

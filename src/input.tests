@@ -122,7 +122,7 @@ test "every entry of an untidy log is read, with or without seconds" (
       name,
       event.name,
     ])
-    string = if is_first { 0 } else { 1 }
+    string = StringId(if is_first { 0 } else { 1 })
     written.push(WrittenEntry { string, time: moment, has_seconds, event })
   }
 
@@ -175,8 +175,8 @@ test "coordinates are checked against their limit" {
 
 test "the log names strings and events in any case" {
   expect log_of("1970-01-01 01:02,ø2,Set\n1970-01-02T00:00:30,a1,HAUL") == [
-    WrittenEntry { string: 1, time: minute(62), has_seconds: false, event: :set },
-    WrittenEntry { string: 0, time: minute(1440) + 30s, has_seconds: true, event: :haul },
+    WrittenEntry { string: StringId(1), time: minute(62), has_seconds: false, event: :set },
+    WrittenEntry { string: StringId(0), time: minute(1440) + 30s, has_seconds: true, event: :haul },
   ]
 }
 

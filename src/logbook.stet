@@ -1,12 +1,15 @@
 // The log of sets and hauls, which says what is in the water and since when.
 
+// A string's position in the file of strings, which it has whether it's in the water or ashore.
+pub type StringId = distinct Size
+
 pub type Event = set | haul
 
-// `string` is a position in the list of strings. Entries may come in any order.
-pub data WrittenEntry { string: Size, time: Moment, has_seconds: Bool, event: Event }
+// Entries may come in any order.
+pub data WrittenEntry { string: StringId, time: Moment, has_seconds: Bool, event: Event }
 
 // An entry with its recorded time, which can be compared with any other's.
-pub data Entry { string: Size, time: Moment, event: Event }
+pub data Entry { string: StringId, time: Moment, event: Event }
 
 // Whether the log shows that `later` happened after `earlier`. A time without seconds may have been
 // anywhere in its minute.
@@ -66,7 +69,7 @@ fn Entry.supersedes(self, other: Entry) -> Bool {
 
 // Returns the current set of each string that's in the water, in the order of the strings.
 pub fn current_sets(log: [Entry], string_count: Size) -> List<Entry> {
-  require every entry in log { entry.string < string_count }
+  require every entry in log { entry.string.value < string_count }
   claim every entry in result { log.has(entry) and is_current_set(log, entry) }
   claim every entry in log {
     if is_current_set(log, entry) { result.has(entry) }
@@ -85,21 +88,21 @@ pub fn current_sets(log: [Entry], string_count: Size) -> List<Entry> {
   var latest = List<Entry?>.filled(string_count, none)
   for at, entry in log {
     invariant every string, found in latest {
-      if found is some(last) { last.string == string and log.has(last) }
+      if found is some(last) { last.string.value == string and log.has(last) }
     }
 
     invariant every done in log[..at] {
-      latest[done.string] is some(last) and not (done.supersedes(last) and done != last)
+      latest[done.string.value] is some(last) and not (done.supersedes(last) and done != last)
     }
 
-    if latest[entry.string] is some(last) and not entry.supersedes(last) { continue }
-    latest[entry.string] = entry
+    if latest[entry.string.value] is some(last) and not entry.supersedes(last) { continue }
+    latest[entry.string.value] = entry
   }
 
   var sets = List<Entry>()
   for string, found in latest {
     invariant every entry in sets {
-      entry.string < string and entry.event == :set and latest[entry.string] == entry
+      entry.string.value < string and entry.event == :set and latest[entry.string.value] == entry
     }
 
     invariant every i in 0..string {
@@ -112,7 +115,7 @@ pub fn current_sets(log: [Entry], string_count: Size) -> List<Entry> {
   sets
 }
 
-pub spec fn is_logged(log: [Entry], string: Size) -> Bool {
+pub spec fn is_logged(log: [Entry], string: StringId) -> Bool {
   any entry in log { entry.string == string }
 }
 
@@ -134,7 +137,7 @@ pub type History { entries: List<Entry>, last_haul: Moment?, pub readonly down_s
     if entry.event == :haul { @last_haul is some(last) and entry.time <= last }
   }
 
-pub spec fn History.is_of(self, log: [Entry], string: Size) -> Bool {
+pub spec fn History.is_of(self, log: [Entry], string: StringId) -> Bool {
   (every entry: Entry {
     @entries.has(entry) == (log.has(entry) and entry.string == string)
   })
@@ -169,19 +172,19 @@ fn History.new(take entries: List<Entry>) -> History {
 
 // Returns the history of each string, in the order of the strings.
 pub fn histories(log: [Entry], string_count: Size) -> List<History> {
-  proved require every entry in log { entry.string < string_count }
+  proved require every entry in log { entry.string.value < string_count }
   claim result.size == string_count
-  claim every string, history in result { history.is_of(log, string) }
+  claim every string, history in result { history.is_of(log, StringId(string)) }
 
   var groups = List<List<Entry>>.filled(string_count, [])
   for at, entry in log {
     invariant every string, group in groups {
       every other: Entry {
-        group.has(other) == (log[..at].has(other) and other.string == string)
+        group.has(other) == (log[..at].has(other) and other.string.value == string)
       }
     }
 
-    groups[entry.string].push(entry)
+    groups[entry.string.value].push(entry)
   }
 
   groups.map(entries => History(entries))

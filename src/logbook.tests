@@ -1,7 +1,12 @@
 import ./samples { minute }
 
-fn set(string: Size, at: Int) -> Entry { Entry { string, time: minute(at), event: :set } }
-fn haul(string: Size, at: Int) -> Entry { Entry { string, time: minute(at), event: :haul } }
+fn set(string: Size, at: Int) -> Entry {
+  Entry { string: StringId(string), time: minute(at), event: :set }
+}
+
+fn haul(string: Size, at: Int) -> Entry {
+  Entry { string: StringId(string), time: minute(at), event: :haul }
+}
 
 test "a string is in the water from its set until its haul" {
   expect current_sets([], 2) == []
@@ -31,21 +36,33 @@ test "a haul is from under whatever was set since that string's entry before it,
 type Few = Int where 0 <= it <= 2
 
 test "the order of the log's rows doesn't matter" (rows: List<(Few, Few, Event)>) {
-  log = rows.map(((string, at, event)) => Entry { string, time: minute(at), event })
+  log = rows.map(((string, at, event)) => Entry {
+    string: StringId(string),
+    time: minute(at),
+    event,
+  })
+
   expect current_sets(log, 3) == current_sets(log.reversed(), 3)
 }
 
 test "an entry without seconds gives one time to its own minute, and to no other" {
   start = minute(each(-1, 0, 390))
-  by_hand = WrittenEntry { string: 0, time: start, has_seconds: false, event: each(Event.all) }
+  by_hand = WrittenEntry {
+    string: StringId(0),
+    time: start,
+    has_seconds: false,
+    event: each(Event.all),
+  }
+
   times = [start - 1ms, start, start + 59999ms, start + 61s, start + 24h + 20s]
-  plotted = times.map(time => WrittenEntry { string: 1, time, has_seconds: true, event: :set })
+  plotted =
+    times.map(time => WrittenEntry { string: StringId(1), time, has_seconds: true, event: :set })
   expect recorded(plotted).map(entry => entry.time) == times[..]
   expect recorded(plotted + [by_hand]).map(entry => entry.time)
     == [start - 1ms, start, start, start + 61s, start + 24h + 20s, start]
 }
 
 test "a log may run a day ahead of the computer's clock" {
-  entry = WrittenEntry { string: 0, time: minute(1440), has_seconds: false, event: :set }
+  entry = WrittenEntry { string: StringId(0), time: minute(1440), has_seconds: false, event: :set }
   expect not entry.is_in_future(minute(0)) and entry.is_in_future(minute(-1))
 }

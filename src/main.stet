@@ -8,7 +8,7 @@ import unicode
 import ./arguments
 import ./hauling { is_selection, with_blockers }
 import ./input
-import ./logbook { Entry }
+import ./logbook { Entry, StringId }
 import ./owners
 import ./report
 import ./seabed { Laid, Owner, PotString }
@@ -68,17 +68,16 @@ spec fn is_named(laid: Laid, name: Str) -> Bool {
 }
 
 fn find_in_water(register: input.Register, water: [Laid], name: Str) -> Size {
-  proved require every laid in water { register.strings.has(laid.string) }
+  proved require seabed.is_from(water, register.strings)
 
   // The order is for the string that was asked for, and is refused only if that isn't in the water.
   claim succeeds == any laid in water { is_named(laid, name) }
   claim if succeeds { result < water.size and is_named(water[result], name) }
 
-  position =
-    register.find(name) else fail Failure.refused("\"{name}\" isn't in the file of strings")
-  listed_name = register.strings[position].name
-  water.find_where(laid => laid.string.name == listed_name)
-    else fail Failure.refused("the log says that \"{listed_name}\" isn't in the water")
+  id = register.find(name) else fail Failure.refused("\"{name}\" isn't in the file of strings")
+  water.find_where(laid => laid.id == id) else fail Failure.refused(
+    "the log says that \"{register.strings[id.value].name}\" isn't in the water"
+  )
 }
 
 fn find_owner(strings: [PotString], typed: Str) -> Owner {
@@ -103,7 +102,7 @@ fn find_owner(strings: [PotString], typed: Str) -> Owner {
 }
 
 fn find_each_in_water(register: input.Register, water: [Laid], names: [Text]) -> List<Size> {
-  proved require every laid in water { register.strings.has(laid.string) }
+  proved require seabed.is_from(water, register.strings)
   claim succeeds == every name in names {
     any laid in water { is_named(laid, name) }
   }
@@ -129,8 +128,8 @@ spec fn is_among(water: [Laid], string: Size, names: [Text]) -> Bool {
 
 // Returns the strings to leave, in the order of the file.
 fn find_left(register: input.Register, water: [Laid], asked: [Size], names: [Text]) -> List<Size> {
-  proved require every laid in water { register.strings.has(laid.string) }
-  proved require water.all_distinct(laid => laid.string.name), is_selection(water, asked)
+  proved require seabed.is_from(water, register.strings)
+  proved require is_selection(water, asked)
   claim succeeds == every name in names {
     any string in asked { is_named(water[string], name) }
   }
@@ -199,10 +198,8 @@ fn trip(
   names: [Text],
   names_to_leave: [Text],
 ) -> Text {
-  proved require every laid in water { register.strings.has(laid.string) }
-  proved require water.all_distinct(laid => laid.string.name)
   proved require seabed.is_from(water, register.strings)
-  proved require every entry in log { entry.string < register.strings.size }
+  proved require every entry in log { entry.string.value < register.strings.size }
 
   // The harm: a skipper is told to haul a string that they asked to leave.
   claim before report.trip(_, _, _, _, requested, _) {
@@ -226,20 +223,20 @@ fn trip(
   claim before report.trip(_, _, _, skipper, requested, unrequested) {
     every string in 0..water.size {
       is_left = is_among(water, string, names_to_leave)
-      unrequested.left.has(string) == is_left
+      unrequested.left.has(water[string].id) == is_left
         and requested.has(string) == (is_asked(water, string, skipper, names) and not is_left)
     }
   }
 
   // The harm: a string with the skipper's phone is forgotten on a trip for all of theirs.
   claim before report.trip(_, _, _, skipper, requested, unrequested) {
-    every string in register.strings {
+    every row, string in register.strings {
+      id = StringId(row)
       if names.is_empty() and string.owner.phone == skipper.phone {
-        unrequested.same_phone.has(string)
-          or unrequested.ashore.has(string.name)
-          or any at, laid in water {
-            laid.string == string and (requested.has(at) or unrequested.left.has(at))
-          }
+        unrequested.same_phone.has(id)
+          or unrequested.ashore.has(id)
+          or unrequested.left.has(id)
+          or any wanted in requested { water[wanted].id == id }
       }
     }
   }
@@ -248,11 +245,11 @@ fn trip(
   (asked, ashore, same_phone) = if names.is_empty() {
     (
       owners.strings_in_water(owner, water),
-      owners.names_ashore(owner, register.strings, water),
+      owners.strings_ashore(owner, register.strings, water),
       owners.under_other_names(owner, register.strings),
     )
   } else {
-    (find_each_in_water(register, water, names), List<Text>(), List<PotString>())
+    (find_each_in_water(register, water, names), List<StringId>(), List<StringId>())
   }
 
   left = find_left(register, water, asked, names_to_leave)
@@ -266,7 +263,7 @@ fn trip(
     water,
     owner,
     without_left(water, asked, left),
-    report.Unrequested { ashore, left, same_phone },
+    report.Unrequested { ashore, left: left.map(string => water[string].id), same_phone },
   )
 }
 

@@ -1,6 +1,7 @@
 // Finds the owner that a trip is for, and their strings.
 import unicode
 import ./hauling { is_selection }
+import ./logbook { StringId }
 import ./seabed { Laid, Owner, PotString }
 
 pub spec fn fits(owner: Owner, typed: Str) -> Bool {
@@ -37,20 +38,31 @@ pub fn strings_in_water(owner: Owner, water: [Laid]) -> List<Size> {
   found
 }
 
-pub fn names_ashore(owner: Owner, strings: [PotString], water: [Laid]) -> List<Text> {
-  claim every name: Text {
-    result.has(name)
-      == (strings.any(string => string.name == name and string.owner == owner)
-        and not water.any(laid => laid.string.name == name))
+pub fn strings_ashore(owner: Owner, strings: [PotString], water: [Laid]) -> List<StringId> {
+  claim every id: StringId {
+    result.has(id)
+      == (id.value < strings.size
+        and strings[id.value].owner == owner
+        and not water.any(laid => laid.id == id))
   }
 
-  in_water = Set.of(water.map(laid => laid.string.name))
-  strings
-    .filter(string => string.owner == owner and not in_water.has(string.name))
-    .map(string => string.name)
+  in_water = Set.of(water.map(laid => laid.id))
+  ids_where(strings, string => string.owner == owner).filter(id => not in_water.has(id))
 }
 
 // Returns the strings with this owner's phone and another name, which may be a misspelling.
-pub fn under_other_names(owner: Owner, strings: [PotString]) -> List<PotString> {
-  strings.filter(string => string.owner.phone == owner.phone and string.owner.name != owner.name)
+pub fn under_other_names(owner: Owner, strings: [PotString]) -> List<StringId> {
+  ids_where(
+    strings,
+    string => string.owner.phone == owner.phone and string.owner.name != owner.name,
+  )
+}
+
+fn ids_where(strings: [PotString], is_wanted: fn(PotString) -> Bool) -> List<StringId> {
+  var ids = List<StringId>()
+  for row, string in strings {
+    if is_wanted(string) { ids.push(StringId(row)) }
+  }
+
+  ids
 }

@@ -1,4 +1,4 @@
-import ./samples { level }
+import ./samples { laid, level }
 
 fn owned(name: Str, phone: Str) -> PotString {
   PotString { ..level(0, 0).string, owner: Owner { name, phone } }
@@ -17,7 +17,7 @@ test "one owner's name can be another's phone" {
 
 test "an owner's strings are in the water or ashore, in the file's order" {
   gear = [level(5, 1), level(4, 1, "Bo"), level(3, 2), level(2, 1), level(1, 1, "Bo"), level(0, 1)]
-  (ann, water) = (gear[0].string.owner, gear[..3])
+  (ann, water) = (gear[0].string.owner, laid(gear[..3]))
   expect strings_in_water(ann, water) == [0, 2]
-  expect names_ashore(ann, gear.map(laid => laid.string), water) == ["y=2", "y=0"]
+  expect strings_ashore(ann, gear.map(one => one.string), water) == [StringId(3), StringId(5)]
 }

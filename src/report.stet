@@ -3,7 +3,7 @@ import printf
 import time
 import unicode
 import ./hauling
-import ./logbook { Entry }
+import ./logbook { Entry, StringId }
 import ./places
 import ./plans { Haul }
 import ./proposals { Proposal, is_clear }
@@ -40,7 +40,8 @@ fn crossings_summary(string_count: Int, pair_count: Int) -> Text {
 }
 
 pub fn order(strings: [PotString], log: [Entry], water: [Laid], requested: Size) -> Text {
-  proved require seabed.is_from(water, strings), every entry in log { entry.string < strings.size }
+  proved require seabed.is_from(water, strings),
+    every entry in log { entry.string.value < strings.size }
   require requested < water.size
 
   // The first line counts the other strings that must come up, and those that depend on a tie.
@@ -94,7 +95,7 @@ fn order_summary(requested: PotString, sure: Int, unsure: Int) -> Text {
 }
 
 // The strings that a trip mentions under its counts, though it doesn't request them.
-pub data Unrequested { ashore: List<Text>, left: List<Size>, same_phone: List<PotString> }
+pub data Unrequested { ashore: List<StringId>, left: List<StringId>, same_phone: List<StringId> }
 
 pub fn trip(
   strings: [PotString],
@@ -104,9 +105,13 @@ pub fn trip(
   requested: [Size],
   unrequested: Unrequested,
 ) -> Text {
-  proved require seabed.is_from(water, strings), every entry in log { entry.string < strings.size }
+  proved require seabed.is_from(water, strings),
+    every entry in log { entry.string.value < strings.size }
   proved require hauling.is_selection(water, requested)
-  proved require hauling.is_selection(water, unrequested.left)
+  proved require every id in unrequested.ashore + unrequested.left + unrequested.same_phone {
+    id.value < strings.size
+  }
+
   claim before call_rows(_, _, skipper) { skipper == owner }
   claim before trips.plan(_, planned) { planned == requested }
 
@@ -119,18 +124,20 @@ pub fn trip(
   summary += "Most out of the water at once: {trips.most_out(stops).with_commas()}.\n"
 
   Unrequested { ashore, left, same_phone } = unrequested
-  if not ashore.is_empty() { summary += safe_line("Ashore: {ashore.join(", ")}.") }
-  if not left.is_empty() { summary += safe_line("Left to soak: {names(water, left)}.") }
-  if not same_phone.is_empty() {
-    labels = same_phone.map(string => with_owner(string))
-    summary += safe_line("Same phone, other name: {labels.join(", ")}.")
-  }
+  summary += mention("Ashore", ashore.map(id => strings[id.value].name))
+  summary += mention("Left to soak", left.map(id => strings[id.value].name))
+  summary += mention("Same phone, other name", same_phone.map(id => with_owner(strings[id.value])))
 
   rows = stops.map(stop => stop_row(water, stop, requested.has(stop.haul.string)))
   summary
     + section("", ["Pile", "Step", "String", "Set", "Set back", "Why"], rows)
     + ties_and_calls(water, hauls, owner)
     + warning_section(strings, log, water, hauls)
+}
+
+// A line under a trip's counts, or nothing if it would name no strings.
+fn mention(title: Str, strings: [Text]) -> Text {
+  if strings.is_empty() { "" } else { safe_line("{title}: {strings.join(", ")}.") }
 }
 
 // The refusal for a left string that's in the way. It names the strings to leave along with it.
@@ -228,12 +235,13 @@ fn tie_rows(water: [Laid], hauls: [Haul]) -> List<List<Text>> {
 }
 
 fn warning_section(strings: [PotString], log: [Entry], water: [Laid], hauls: [Haul]) -> Text {
-  proved require seabed.is_from(water, strings), every entry in log { entry.string < strings.size }
+  proved require seabed.is_from(water, strings),
+    every entry in log { entry.string.value < strings.size }
   proved require every haul in hauls { haul.is_about(water) }
 
-  listed = hauls.map(haul => water[haul.string].position_in_file)
+  listed = hauls.map(haul => water[haul.string].id)
   rows = warnings.find(strings, log, listed).map(warning => {
-    (upper, lower) = (strings[warning.upper], strings[warning.lower])
+    (upper, lower) = (strings[warning.upper.value], strings[warning.lower.value])
     why: Text = match warning.reason {
       :hauled_from_under => "{lower.name} was hauled from under it"
       :never_logged => "never logged"

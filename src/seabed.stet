@@ -1,7 +1,7 @@
 // The strings that are in the water, and which of them lie on which.
 import unicode
 import ./lines { Line, lines_cross }
-import ./logbook { Entry, WrittenEntry, is_current_set, is_surely_after }
+import ./logbook { Entry, StringId, WrittenEntry, is_current_set, is_surely_after }
 
 // A mark such as a ditto or a dash names nobody, and would make one owner of all who wrote it.
 pub type OwnerName = Text where has_letter_or_digit(it)
@@ -16,17 +16,19 @@ fn has_letter_or_digit(text: Str) -> Bool {
 pub data Owner { name: OwnerName, phone: Phone }
 pub data PotString { name: Text, owner: Owner, line: Line }
 
-// A string that's in the water. Other modules refer to one by its position in a list, `water`.
-pub data Laid { string: PotString, position_in_file: Size, set_at: Moment }
+// A string that's in the water. The planning code refers to one by its position in a list, `water`,
+// so a string that's given as a plain Size is always such a position, and never a StringId.
+pub data Laid { id: StringId, string: PotString, set_at: Moment }
 
+// Whether these are some of the file's strings, once each, with their own ids.
 pub spec fn is_from(water: [Laid], strings: [PotString]) -> Bool {
-  every laid in water {
-    laid.position_in_file < strings.size and strings[laid.position_in_file] == laid.string
+  water.all_distinct(laid => laid.id) and every laid in water {
+    laid.id.value < strings.size and strings[laid.id.value] == laid.string
   }
 }
 
 pub fn in_water(strings: [PotString], log: [Entry]) -> List<Laid> {
-  proved require every entry in log { entry.string < strings.size }
+  proved require every entry in log { entry.string.value < strings.size }
   proved require strings.all_distinct(string => string.name)
   claim every laid in result {
     any entry in log {
@@ -41,7 +43,7 @@ pub fn in_water(strings: [PotString], log: [Entry]) -> List<Laid> {
   // Only a later haul takes a string out of the water.
   claim every entry in log {
     if entry.event == :set and not logbook.is_hauled_after(log, entry) {
-      any laid in result { laid.string == strings[entry.string] }
+      any laid in result { laid.string == strings[entry.string.value] }
     }
   }
 
@@ -49,16 +51,16 @@ pub fn in_water(strings: [PotString], log: [Entry]) -> List<Laid> {
   claim result.all_distinct(laid => laid.string.name)
 
   logbook.current_sets(log, strings.size).map(entry => Laid {
-    string: strings[entry.string],
-    position_in_file: entry.string,
+    id: entry.string,
+    string: strings[entry.string.value],
     set_at: entry.time,
   })
 }
 
 pub spec fn laid_by(strings: [PotString], entry: Entry) -> Laid {
-  require entry.string < strings.size
+  require entry.string.value < strings.size
 
-  Laid { string: strings[entry.string], position_in_file: entry.string, set_at: entry.time }
+  Laid { id: entry.string, string: strings[entry.string.value], set_at: entry.time }
 }
 
 pub spec fn lies_on(upper: Laid, lower: Laid) -> Bool {
@@ -146,19 +148,19 @@ pub proof fn every_crossing_is_listed(water: [Laid], one: Size, other: Size) {
 // The harm of a stale log: gear that has come up is never in anyone's way.
 pub proof fn hauled_string_is_gone(strings: [PotString], log: [Entry], haul: Entry) {
   require strings.all_distinct(string => string.name)
-  require every entry in log { entry.string < strings.size }
+  require every entry in log { entry.string.value < strings.size }
   require log.has(haul), haul.event == :haul
   require every entry in log {
     if entry.string == haul.string and entry.event == :set { entry.time < haul.time }
   }
 
-  claim every laid in in_water(strings, log) { laid.string.name != strings[haul.string].name }
+  claim every laid in in_water(strings, log) { laid.string.name != strings[haul.string.value].name }
 }
 
 // Whatever the log said of a string before, setting it again puts it on all that it crosses.
 pub proof fn reset_string_is_on_top(strings: [PotString], log: [Entry], reset: Entry) {
   require strings.all_distinct(string => string.name)
-  require every entry in log { entry.string < strings.size }
+  require every entry in log { entry.string.value < strings.size }
   require log.has(reset), reset.event == :set
   require every entry in log {
     if entry.string == reset.string { entry.time <= reset.time } else { entry.time < reset.time }
@@ -168,7 +170,7 @@ pub proof fn reset_string_is_on_top(strings: [PotString], log: [Entry], reset: E
   claim every other in in_water(strings, log) {
     other == laid_by(strings, reset)
       or lies_on(laid_by(strings, reset), other)
-        == lines_cross(strings[reset.string].line, other.string.line)
+        == lines_cross(strings[reset.string.value].line, other.string.line)
   }
 }
 
@@ -181,15 +183,15 @@ pub proof fn later_string_is_never_guessed(
   lower: Laid,
 ) {
   require strings.all_distinct(string => string.name)
-  require every entry in log { entry.string < strings.size }
+  require every entry in log { entry.string.value < strings.size }
 
   spec water = in_water(strings, logbook.recorded(log))
 
   require water.has(upper), water.has(lower), upper.set_at > lower.set_at
 
   claim any set in log {
-    set.event == :set and strings[set.string] == upper.string and every other in log {
-      if strings[other.string] == lower.string { is_surely_after(set, other) }
+    set.event == :set and strings[set.string.value] == upper.string and every other in log {
+      if strings[other.string.value] == lower.string { is_surely_after(set, other) }
     }
   }
 }
@@ -197,11 +199,13 @@ pub proof fn later_string_is_never_guessed(
 // Nor does a string count as ashore unless the log shows that it was hauled after each of its sets.
 pub proof fn haul_is_never_guessed(strings: [PotString], log: [WrittenEntry], set: WrittenEntry) {
   require strings.all_distinct(string => string.name)
-  require every entry in log { entry.string < strings.size }
+  require every entry in log { entry.string.value < strings.size }
   require log.has(set), set.event == :set
   require every entry in log {
     if entry.string == set.string and entry.event == :haul { not is_surely_after(entry, set) }
   }
 
-  claim any laid in in_water(strings, logbook.recorded(log)) { laid.string == strings[set.string] }
+  claim any laid in in_water(strings, logbook.recorded(log)) {
+    laid.string == strings[set.string.value]
+  }
 }

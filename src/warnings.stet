@@ -1,12 +1,12 @@
 // Strings that may lie on a listed one though the log doesn't say so, as an entry may be missing.
 import ./lines { lines_cross }
-import ./logbook { Entry, History, is_current_set, is_logged, is_one_soak }
+import ./logbook { Entry, History, StringId, is_current_set, is_logged, is_one_soak }
 import ./seabed { PotString }
 
 pub type Reason = hauled_from_under | never_logged
 
-// `upper` may lie on `lower`. Both are positions in the file of strings.
-pub data Warning { upper: Size, lower: Size, reason: Reason }
+// `upper` may lie on `lower`.
+pub data Warning { upper: StringId, lower: StringId, reason: Reason }
 
 // Whether the log gives this reason to warn, if the two strings cross.
 spec fn is_in_log(log: [Entry], warning: Warning) -> Bool {
@@ -26,16 +26,16 @@ spec fn is_in_log(log: [Entry], warning: Warning) -> Bool {
 }
 
 spec fn is_due(strings: [PotString], log: [Entry], warning: Warning) -> Bool {
-  warning.upper < strings.size
-    and warning.lower < strings.size
-    and lines_cross(strings[warning.upper].line, strings[warning.lower].line)
+  warning.upper.value < strings.size
+    and warning.lower.value < strings.size
+    and lines_cross(strings[warning.upper.value].line, strings[warning.lower.value].line)
     and is_in_log(log, warning)
 }
 
 // Returns the warnings about each listed string in turn, in the order of the file.
-pub fn find(strings: [PotString], log: [Entry], listed: [Size]) -> List<Warning> {
-  proved require every entry in log { entry.string < strings.size }
-  proved require every lower in listed { lower < strings.size }
+pub fn find(strings: [PotString], log: [Entry], listed: [StringId]) -> List<Warning> {
+  proved require every entry in log { entry.string.value < strings.size }
+  proved require every lower in listed { lower.value < strings.size }
   claim every warning: Warning {
     result.has(warning) == (listed.has(warning.lower) and is_due(strings, log, warning))
   }
@@ -47,18 +47,21 @@ pub fn find(strings: [PotString], log: [Entry], listed: [Size]) -> List<Warning>
       found.has(warning) == (listed[..at].has(warning.lower) and is_due(strings, log, warning))
     }
 
-    for upper, string in strings {
+    for row, string in strings {
       invariant every warning: Warning {
         is_done =
-          listed[..at].has(warning.lower) or (warning.lower == lower and warning.upper < upper)
+          listed[..at].has(warning.lower) or (warning.lower == lower and warning.upper.value < row)
         found.has(warning) == (is_done and is_due(strings, log, warning))
       }
 
+      upper = StringId(row)
       proof histories_agree_with_log(log, histories, upper, lower)
 
       // The log is asked first, since comparing two long lines can take far longer.
-      reason = reason_to_warn(histories[upper], histories[lower]) else continue
-      if string.line.crosses(strings[lower].line) { found.push(Warning { upper, lower, reason }) }
+      reason = reason_to_warn(histories[upper.value], histories[lower.value]) else continue
+      if string.line.crosses(strings[lower.value].line) {
+        found.push(Warning { upper, lower, reason })
+      }
     }
   }
 
@@ -70,11 +73,16 @@ fn reason_to_warn(upper: History, lower: History) -> Reason? {
   if lower.was_hauled_from_under(try upper.down_since) { :hauled_from_under } else { none }
 }
 
-proof fn histories_agree_with_log(log: [Entry], histories: [History], upper: Size, lower: Size) {
-  require upper < histories.size and histories[upper].is_of(log, upper)
-  require lower < histories.size and histories[lower].is_of(log, lower)
+proof fn histories_agree_with_log(
+  log: [Entry],
+  histories: [History],
+  upper: StringId,
+  lower: StringId,
+) {
+  require upper.value < histories.size and histories[upper.value].is_of(log, upper)
+  require lower.value < histories.size and histories[lower.value].is_of(log, lower)
   claim every reason: Reason {
-    (reason_to_warn(histories[upper], histories[lower]) == reason)
+    (reason_to_warn(histories[upper.value], histories[lower.value]) == reason)
       == is_in_log(log, Warning { upper, lower, reason })
   }
 }
@@ -84,13 +92,13 @@ proof fn histories_agree_with_log(log: [Entry], histories: [History], upper: Siz
 pub proof fn haul_from_under_is_never_forgotten(
   strings: [PotString],
   log: [Entry],
-  listed: [Size],
+  listed: [StringId],
   upper: Entry,
   lower: Entry,
   haul: Entry,
 ) {
-  require every entry in log { entry.string < strings.size }
-  require every string in listed { string < strings.size }
+  require every entry in log { entry.string.value < strings.size }
+  require every string in listed { string.value < strings.size }
   require log.has(upper), log.has(lower), log.has(haul), listed.has(lower.string)
 
   spec earlier = log.filter(entry => entry.time < haul.time)
