@@ -4,11 +4,11 @@ must only panic explicitly
 import cli
 import io
 import system
-import unicode
 import ./arguments
+import ./fisheries { Fishery, Refusal, is_named }
 import ./hauling { is_selection, with_blockers }
 import ./input
-import ./logbook { Entry, StringId }
+import ./logbook { StringId }
 import ./owners
 import ./report
 import ./seabed { Laid, Owner, PotString }
@@ -63,23 +63,6 @@ fn read_file<T: Owned>(file: cli.File, parse: fn(Str) -> T fails Mistake) -> T {
   }
 }
 
-spec fn is_named(laid: Laid, name: Str) -> Bool {
-  unicode.name_key(laid.string.name) == unicode.name_key(name)
-}
-
-fn find_in_water(register: input.Register, water: [Laid], name: Str) -> Size {
-  proved require seabed.is_from(water, register.strings)
-
-  // The order is for the string that was asked for, and is refused only if that isn't in the water.
-  claim succeeds == any laid in water { is_named(laid, name) }
-  claim if succeeds { result < water.size and is_named(water[result], name) }
-
-  id = register.find(name) else fail Failure.refused("\"{name}\" isn't in the file of strings")
-  water.find_where(laid => laid.id == id) else fail Failure.refused(
-    "the log says that \"{register.strings[id.value].name}\" isn't in the water"
-  )
-}
-
 fn find_owner(strings: [PotString], typed: Str) -> Owner {
   // The harm: a trip is planned for one owner when another may have been meant.
   claim if succeeds {
@@ -90,35 +73,34 @@ fn find_owner(strings: [PotString], typed: Str) -> Owner {
 
   fitting = owners.fitting(strings, typed)
   if fitting.is_empty() {
-    fail Failure.refused("no owner has the name or phone \"{typed}\"")
+    fail Refusal { message: "no owner has the name or phone \"{typed}\"" }
   }
 
   if fitting.size > 1 {
     choices = fitting.map(owner => "{owner.name} ({owner.phone})")
-    fail Failure.refused("\"{typed}\" fits several owners: {choices.join(", ")}")
+    fail Refusal { message: "\"{typed}\" fits several owners: {choices.join(", ")}" }
   }
 
   fitting[0]
 }
 
-fn find_each_in_water(register: input.Register, water: [Laid], names: [Text]) -> List<Size> {
-  proved require seabed.is_from(water, register.strings)
+fn find_each_in_water(fishery: Fishery, names: [Text]) -> List<Size> {
   claim succeeds == every name in names {
-    any laid in water { is_named(laid, name) }
+    any laid in fishery.water { is_named(laid, name) }
   }
 
   claim if succeeds {
-    is_selection(water, result)
+    is_selection(fishery.water, result)
       and (every name in names {
-        any string in result { is_named(water[string], name) }
+        any string in result { is_named(fishery.water[string], name) }
       })
       and every string in result {
-        any name in names { is_named(water[string], name) }
+        any name in names { is_named(fishery.water[string], name) }
       }
   }
 
   var strings = List<Size>()
-  for name in names { strings.push_unique(find_in_water(register, water, name)) }
+  for name in names { strings.push_unique(fishery.find_in_water(name)) }
   strings
 }
 
@@ -127,29 +109,30 @@ spec fn is_among(water: [Laid], string: Size, names: [Text]) -> Bool {
 }
 
 // Returns the strings to leave, in the order of the file.
-fn find_left(register: input.Register, water: [Laid], asked: [Size], names: [Text]) -> List<Size> {
-  proved require seabed.is_from(water, register.strings)
-  proved require is_selection(water, asked)
+fn find_left(fishery: Fishery, asked: [Size], names: [Text]) -> List<Size> {
+  proved require is_selection(fishery.water, asked)
   claim succeeds == every name in names {
-    any string in asked { is_named(water[string], name) }
+    any string in asked { is_named(fishery.water[string], name) }
   }
 
   claim if succeeds {
-    is_selection(water, result)
+    is_selection(fishery.water, result)
       and result.is_sorted()
-      and every string in 0..water.size { result.has(string) == is_among(water, string, names) }
+      and every string in 0..fishery.water.size {
+        result.has(string) == is_among(fishery.water, string, names)
+      }
   }
 
   var left = List<Size>()
   for name in names {
-    invariant is_selection(water, left)
+    invariant is_selection(fishery.water, left)
 
-    string = find_in_water(register, water, name)
-    prove every other, laid in water { is_named(laid, name) == (other == string) }
+    string = fishery.find_in_water(name)
+    prove every other, laid in fishery.water { is_named(laid, name) == (other == string) }
     if not asked.has(string) {
-      fail Failure.refused(
-        "\"{water[string].string.name}\" can't be left, as this trip doesn't request it"
-      )
+      fail Refusal {
+        message: "\"{fishery.water[string].string.name}\" can't be left, as this trip doesn't request it",
+      }
     }
 
     left.push_unique(string)
@@ -170,11 +153,11 @@ fn without_left(water: [Laid], asked: [Size], left: [Size]) -> List<Size> {
 
   requested = asked.filter(string => not left.has(string))
   if requested.is_empty() {
-    fail Failure.refused("every string is left to soak, so nothing remains to request")
+    fail Refusal { message: "every string is left to soak, so nothing remains to request" }
   }
 
   if soaking.first_in_the_way(water, left, requested) is some(string) {
-    fail Failure.refused(report.why_not_left(water, string, requested))
+    fail Refusal { message: report.why_not_left(water, string, requested) }
   }
 
   requested
@@ -190,26 +173,18 @@ spec fn is_asked(water: [Laid], string: Size, owner: Owner, names: [Text]) -> Bo
     }
 }
 
-fn trip(
-  register: input.Register,
-  log: [Entry],
-  water: [Laid],
-  typed_owner: Str,
-  names: [Text],
-  names_to_leave: [Text],
-) -> Text {
-  proved require seabed.is_from(water, register.strings)
-  proved require every entry in log { entry.string.value < register.strings.size }
+fn trip(fishery: Fishery, typed_owner: Str, names: [Text], names_to_leave: [Text]) -> Text {
+  spec water = fishery.water
 
   // The harm: a skipper is told to haul a string that they asked to leave.
-  claim before report.trip(_, _, _, _, requested, _) {
+  claim before report.trip(_, _, requested, _) {
     every stop in trips.plan(water, requested) {
       not is_among(water, stop.haul.string, names_to_leave)
     }
   }
 
   // The harm: they're sent to a string that's only in the way of one that they left.
-  claim before report.trip(_, _, _, skipper, requested, _) {
+  claim before report.trip(_, skipper, requested, _) {
     every stop in trips.plan(water, requested) {
       any wanted in requested {
         is_asked(water, wanted, skipper, names)
@@ -220,7 +195,7 @@ fn trip(
   }
 
   // Nothing else is dropped from the request, and the report is told just what's left.
-  claim before report.trip(_, _, _, skipper, requested, unrequested) {
+  claim before report.trip(_, skipper, requested, unrequested) {
     every string in 0..water.size {
       is_left = is_among(water, string, names_to_leave)
       unrequested.left.has(water[string].id) == is_left
@@ -229,8 +204,8 @@ fn trip(
   }
 
   // The harm: a string with the skipper's phone is forgotten on a trip for all of theirs.
-  claim before report.trip(_, _, _, skipper, requested, unrequested) {
-    every row, string in register.strings {
+  claim before report.trip(_, skipper, requested, unrequested) {
+    every row, string in fishery.register.strings {
       id = StringId(row)
       if names.is_empty() and string.owner.phone == skipper.phone {
         unrequested.same_phone.has(id)
@@ -241,30 +216,27 @@ fn trip(
     }
   }
 
-  owner = find_owner(register.strings, typed_owner)
+  owner = find_owner(fishery.register.strings, typed_owner)
   (asked, ashore, same_phone) = if names.is_empty() {
     (
-      owners.strings_in_water(owner, water),
-      owners.strings_ashore(owner, register.strings, water),
-      owners.under_other_names(owner, register.strings),
+      owners.strings_in_water(owner, fishery.water),
+      owners.strings_ashore(owner, fishery.register.strings, fishery.water),
+      owners.under_other_names(owner, fishery.register.strings),
     )
   } else {
-    (find_each_in_water(register, water, names), List<StringId>(), List<StringId>())
+    (find_each_in_water(fishery, names), List<StringId>(), List<StringId>())
   }
 
-  left = find_left(register, water, asked, names_to_leave)
+  left = find_left(fishery, asked, names_to_leave)
   if asked.is_empty() {
-    fail Failure.refused("the log says that {owner.name} has no strings in the water")
+    fail Refusal { message: "the log says that {owner.name} has no strings in the water" }
   }
 
-  report.trip(
-    register.strings,
-    log,
-    water,
-    owner,
-    without_left(water, asked, left),
-    report.Unrequested { ashore, left: left.map(string => water[string].id), same_phone },
-  )
+  report.trip(fishery, owner, without_left(fishery.water, asked, left), report.Unrequested {
+    ashore,
+    left: left.map(string => fishery.water[string].id),
+    same_phone,
+  })
 }
 
 fn run(options: Options, now: Moment) {
@@ -280,13 +252,14 @@ fn run(options: Options, now: Moment) {
 
   register = read_file(options.strings, text => input.read_strings(text))
   log = logbook.recorded(read_file(options.log, text => input.read_log(text, register, now)))
-  water = seabed.in_water(register.strings, log)
+  fishery = Fishery(register, log)
   output = match options.command {
-    :crossings => report.crossings(water)
-    :order(name) => report.order(register.strings, log, water, find_in_water(register, water, name))
-    :trip(owner, names, trip_options) =>
-      trip(register, log, water, owner, names, trip_options.leave)
-    :check(file) => report.check(water, read_file(file, text => input.read_proposals(text)))
+    :crossings => report.crossings(fishery.water)
+    :order(name) => report.order(fishery, fishery.find_in_water(name))
+    :trip(owner, names, trip_options) => trip(fishery, owner, names, trip_options.leave)
+    :check(file) => report.check(fishery.water, read_file(file, text => input.read_proposals(text)))
+  } catch Refusal(refusal) {
+    fail Failure.refused(refusal.message)
   }
 
   io.with_stdout(print => print(output)) catch e {

@@ -2,8 +2,9 @@
 import printf
 import time
 import unicode
+import ./fisheries { Fishery }
 import ./hauling
-import ./logbook { Entry, StringId }
+import ./logbook { StringId }
 import ./places
 import ./plans { Haul }
 import ./proposals { Proposal, is_clear }
@@ -39,28 +40,27 @@ fn crossings_summary(string_count: Int, pair_count: Int) -> Text {
   "{string_count.with_noun("string", "strings")} in the water, with {pairs}.\n"
 }
 
-pub fn order(strings: [PotString], log: [Entry], water: [Laid], requested: Size) -> Text {
-  proved require seabed.is_from(water, strings),
-    every entry in log { entry.string.value < strings.size }
-  require requested < water.size
+pub fn order(fishery: Fishery, requested: Size) -> Text {
+  require requested < fishery.water.size
 
   // The first line counts the other strings that must come up, and those that depend on a tie.
-  spec listed = hauling.order(water, requested)
-  spec needed = hauling.surely_needed(water, requested)
+  spec listed = hauling.order(fishery.water, requested)
+  spec needed = hauling.surely_needed(fishery.water, requested)
   claim result.starts_with(
     order_summary(
-      water[requested].string,
+      fishery.water[requested].string,
       listed.count(string => string != requested and needed.has(string)),
       listed.count(string => not needed.has(string)),
     )
   )
 
   // The harm: a string is called free while another lies on it, or may.
-  claim result.starts_with("Nothing lies on") == hauling.is_free(water, requested)
+  claim result.starts_with("Nothing lies on") == hauling.is_free(fishery.water, requested)
 
   // The one who gets no call is the requested string's owner.
-  claim before call_rows(_, _, skipper) { skipper == water[requested].string.owner }
+  claim before call_rows(_, _, skipper) { skipper == fishery.water[requested].string.owner }
 
+  water = fishery.water
   hauls = plans.plan(water, requested)
   sure = hauls.count(haul => haul.string != requested and haul.is_sure)
   unsure = hauls.count(haul => not haul.is_sure)
@@ -77,7 +77,7 @@ pub fn order(strings: [PotString], log: [Entry], water: [Laid], requested: Size)
   order_summary(water[requested].string, sure, unsure)
     + section("", ["Step", "String", "Set", "Why"], rows)
     + ties_and_calls(water, hauls, water[requested].string.owner)
-    + warning_section(strings, log, water, hauls)
+    + warning_section(fishery, hauls)
 }
 
 fn order_summary(requested: PotString, sure: Int, unsure: Int) -> Text {
@@ -97,24 +97,16 @@ fn order_summary(requested: PotString, sure: Int, unsure: Int) -> Text {
 // The strings that a trip mentions under its counts, though it doesn't request them.
 pub data Unrequested { ashore: List<StringId>, left: List<StringId>, same_phone: List<StringId> }
 
-pub fn trip(
-  strings: [PotString],
-  log: [Entry],
-  water: [Laid],
-  owner: Owner,
-  requested: [Size],
-  unrequested: Unrequested,
-) -> Text {
-  proved require seabed.is_from(water, strings),
-    every entry in log { entry.string.value < strings.size }
-  proved require hauling.is_selection(water, requested)
+pub fn trip(fishery: Fishery, owner: Owner, requested: [Size], unrequested: Unrequested) -> Text {
+  proved require hauling.is_selection(fishery.water, requested)
   proved require every id in unrequested.ashore + unrequested.left + unrequested.same_phone {
-    id.value < strings.size
+    fishery.has(id)
   }
 
   claim before call_rows(_, _, skipper) { skipper == owner }
   claim before trips.plan(_, planned) { planned == requested }
 
+  water = fishery.water
   stops = trips.plan(water, requested)
   hauls = stops.map(stop => stop.haul)
   in_the_way = hauls.count(haul => haul.is_sure and not requested.has(haul.string))
@@ -124,15 +116,15 @@ pub fn trip(
   summary += "Most out of the water at once: {trips.most_out(stops).with_commas()}.\n"
 
   Unrequested { ashore, left, same_phone } = unrequested
-  summary += mention("Ashore", ashore.map(id => strings[id.value].name))
-  summary += mention("Left to soak", left.map(id => strings[id.value].name))
-  summary += mention("Same phone, other name", same_phone.map(id => with_owner(strings[id.value])))
+  summary += mention("Ashore", ashore.map(id => fishery.string(id).name))
+  summary += mention("Left to soak", left.map(id => fishery.string(id).name))
+  summary += mention("Same phone, other name", same_phone.map(id => with_owner(fishery.string(id))))
 
   rows = stops.map(stop => stop_row(water, stop, requested.has(stop.haul.string)))
   summary
     + section("", ["Pile", "Step", "String", "Set", "Set back", "Why"], rows)
     + ties_and_calls(water, hauls, owner)
-    + warning_section(strings, log, water, hauls)
+    + warning_section(fishery, hauls)
 }
 
 // A line under a trip's counts, or nothing if it would name no strings.
@@ -234,14 +226,12 @@ fn tie_rows(water: [Laid], hauls: [Haul]) -> List<List<Text>> {
   rows
 }
 
-fn warning_section(strings: [PotString], log: [Entry], water: [Laid], hauls: [Haul]) -> Text {
-  proved require seabed.is_from(water, strings),
-    every entry in log { entry.string.value < strings.size }
-  proved require every haul in hauls { haul.is_about(water) }
+fn warning_section(fishery: Fishery, hauls: [Haul]) -> Text {
+  proved require every haul in hauls { haul.is_about(fishery.water) }
 
-  listed = hauls.map(haul => water[haul.string].id)
-  rows = warnings.find(strings, log, listed).map(warning => {
-    (upper, lower) = (strings[warning.upper.value], strings[warning.lower.value])
+  listed = hauls.map(haul => fishery.water[haul.string].id)
+  rows = warnings.find(fishery.register.strings, fishery.log, listed).map(warning => {
+    (upper, lower) = (fishery.string(warning.upper), fishery.string(warning.lower))
     why: Text = match warning.reason {
       :hauled_from_under => "{lower.name} was hauled from under it"
       :never_logged => "never logged"

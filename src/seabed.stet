@@ -20,13 +20,6 @@ pub data PotString { name: Text, owner: Owner, line: Line }
 // so a string that's given as a plain Size is always such a position, and never a StringId.
 pub data Laid { id: StringId, string: PotString, set_at: Moment }
 
-// Whether these are some of the file's strings, once each, with their own ids.
-pub spec fn is_from(water: [Laid], strings: [PotString]) -> Bool {
-  water.all_distinct(laid => laid.id) and every laid in water {
-    laid.id.value < strings.size and strings[laid.id.value] == laid.string
-  }
-}
-
 pub fn in_water(strings: [PotString], log: [Entry]) -> List<Laid> {
   proved require every entry in log { entry.string.value < strings.size }
   proved require strings.all_distinct(string => string.name)
