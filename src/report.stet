@@ -4,10 +4,10 @@ import time
 import unicode
 import ./fisheries { Fishery }
 import ./hauling
-import ./logbook { StringId }
 import ./places
 import ./plans { Haul }
 import ./proposals { Proposal, is_clear }
+import ./requests { Request, Unrequested }
 import ./seabed { Laid, Owner, PotString }
 import ./soaking
 import ./trips { Stop }
@@ -94,19 +94,13 @@ fn order_summary(requested: PotString, sure: Int, unsure: Int) -> Text {
   }
 }
 
-// The strings that a trip mentions under its counts, though it doesn't request them.
-pub data Unrequested { ashore: List<StringId>, left: List<StringId>, same_phone: List<StringId> }
-
-pub fn trip(fishery: Fishery, owner: Owner, requested: [Size], unrequested: Unrequested) -> Text {
-  proved require hauling.is_selection(fishery.water, requested)
-  proved require every id in unrequested.ashore + unrequested.left + unrequested.same_phone {
-    fishery.has(id)
-  }
-
-  claim before call_rows(_, _, skipper) { skipper == owner }
-  claim before trips.plan(_, planned) { planned == requested }
+pub fn trip(fishery: Fishery, request: Request) -> Text {
+  proved require request.is_about(fishery)
+  claim before call_rows(_, _, skipper) { skipper == request.owner }
+  claim before trips.plan(_, planned) { planned == request.requested }
 
   water = fishery.water
+  Request { owner, requested, unrequested } = request
   stops = trips.plan(water, requested)
   hauls = stops.map(stop => stop.haul)
   in_the_way = hauls.count(haul => haul.is_sure and not requested.has(haul.string))

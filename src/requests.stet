@@ -1,0 +1,215 @@
+// Works out what a trip is for, from the owner and the names that were typed.
+import ./fisheries { Fishery, Refusal, is_named }
+import ./hauling { is_selection, with_blockers }
+import ./logbook { StringId }
+import ./owners
+import ./report
+import ./seabed { Laid, Owner, PotString }
+import ./soaking
+import ./trips
+
+pub data Request { owner: Owner, requested: List<Size>, unrequested: Unrequested }
+
+// The strings that a trip mentions under its counts, though it doesn't request them.
+pub data Unrequested { ashore: List<StringId>, left: List<StringId>, same_phone: List<StringId> }
+
+pub spec fn Request.is_about(self, fishery: Fishery) -> Bool {
+  is_selection(fishery.water, @requested)
+    and (every id in @unrequested.ashore { fishery.has(id) })
+    and (every id in @unrequested.left { fishery.has(id) })
+    and every id in @unrequested.same_phone { fishery.has(id) }
+}
+
+// Whether a trip would request this string if none were left.
+spec fn is_requested_or_left(water: [Laid], string: Size, owner: Owner, names: [Text]) -> Bool {
+  string < water.size
+    and if names.is_empty() {
+      water[string].string.owner == owner
+    } else {
+      is_among(water, string, names)
+    }
+}
+
+pub fn for_trip(
+  fishery: Fishery,
+  typed_owner: Str,
+  names: [Text],
+  names_to_leave: [Text],
+) -> Request {
+  spec water = fishery.water
+  claim if succeeds { result.is_about(fishery) }
+
+  // The harm: a skipper is told to haul a string that they asked to leave.
+  claim if succeeds {
+    every stop in trips.plan(water, result.requested) {
+      not is_among(water, stop.haul.string, names_to_leave)
+    }
+  }
+
+  // The harm: they're sent to a string that's only in the way of one that they left.
+  claim if succeeds {
+    every stop in trips.plan(water, result.requested) {
+      any wanted in result.requested {
+        is_requested_or_left(water, wanted, result.owner, names)
+          and not is_among(water, wanted, names_to_leave)
+          and hauling.is_needed(water, wanted, true, stop.haul.string)
+      }
+    }
+  }
+
+  // Nothing else is dropped from the request, and the report is told just what's left.
+  claim if succeeds {
+    every string, laid in water {
+      is_left = is_among(water, string, names_to_leave)
+      result.unrequested.left.has(laid.id) == is_left
+        and result.requested.has(string)
+          == (is_requested_or_left(water, string, result.owner, names) and not is_left)
+    }
+  }
+
+  claim if succeeds {
+    every id in result.unrequested.left {
+      any laid in water { laid.id == id }
+    }
+  }
+
+  // The harm: a string with the skipper's phone is forgotten on a trip for all of theirs.
+  claim if succeeds and names.is_empty() {
+    every row, string in fishery.register.strings {
+      id = StringId(row)
+      if string.owner.phone == result.owner.phone {
+        result.unrequested.same_phone.has(id)
+          or result.unrequested.ashore.has(id)
+          or result.unrequested.left.has(id)
+          or any wanted in result.requested { water[wanted].id == id }
+      }
+    }
+  }
+
+  strings = fishery.register.strings
+  owner = find_owner(strings, typed_owner)
+  (requested_or_left, ashore, same_phone) = if names.is_empty() {
+    (
+      owners.strings_in_water(owner, fishery.water),
+      owners.strings_ashore(owner, strings, fishery.water),
+      owners.under_other_names(owner, strings),
+    )
+  } else {
+    (find_each_in_water(fishery, names), List<StringId>(), List<StringId>())
+  }
+
+  left = find_left(fishery, requested_or_left, names_to_leave)
+  if requested_or_left.is_empty() {
+    fail Refusal { message: "the log says that {owner.name} has no strings in the water" }
+  }
+
+  Request {
+    owner,
+    requested: without_left(fishery.water, requested_or_left, left),
+    unrequested: Unrequested {
+      ashore,
+      left: left.map(string => fishery.water[string].id),
+      same_phone,
+    },
+  }
+}
+
+fn find_owner(strings: [PotString], typed: Str) -> Owner {
+  // The harm: a trip is planned for one owner when another may have been meant.
+  claim if succeeds {
+    every string in strings { owners.fits(string.owner, typed) == (string.owner == result) }
+  }
+
+  claim succeeds == (owners.fitting(strings, typed).size == 1)
+
+  fitting = owners.fitting(strings, typed)
+  if fitting.is_empty() {
+    fail Refusal { message: "no owner has the name or phone \"{typed}\"" }
+  }
+
+  if fitting.size > 1 {
+    choices = fitting.map(owner => "{owner.name} ({owner.phone})")
+    fail Refusal { message: "\"{typed}\" fits several owners: {choices.join(", ")}" }
+  }
+
+  fitting[0]
+}
+
+fn find_each_in_water(fishery: Fishery, names: [Text]) -> List<Size> {
+  claim succeeds == every name in names {
+    any laid in fishery.water { is_named(laid, name) }
+  }
+
+  claim if succeeds {
+    is_selection(fishery.water, result)
+      and (every name in names {
+        any string in result { is_named(fishery.water[string], name) }
+      })
+      and every string in result {
+        any name in names { is_named(fishery.water[string], name) }
+      }
+  }
+
+  var strings = List<Size>()
+  for name in names { strings.push_unique(fishery.find_in_water(name)) }
+  strings
+}
+
+spec fn is_among(water: [Laid], string: Size, names: [Text]) -> Bool {
+  string < water.size and any name in names { is_named(water[string], name) }
+}
+
+// Returns the strings to leave, in the order of the file.
+fn find_left(fishery: Fishery, requested_or_left: [Size], names: [Text]) -> List<Size> {
+  proved require is_selection(fishery.water, requested_or_left)
+  claim succeeds == every name in names {
+    any string in requested_or_left { is_named(fishery.water[string], name) }
+  }
+
+  claim if succeeds {
+    is_selection(fishery.water, result)
+      and result.is_sorted()
+      and every string in 0..fishery.water.size {
+        result.has(string) == is_among(fishery.water, string, names)
+      }
+  }
+
+  var left = List<Size>()
+  for name in names {
+    invariant is_selection(fishery.water, left)
+
+    string = fishery.find_in_water(name)
+    prove every other, laid in fishery.water { is_named(laid, name) == (other == string) }
+    if not requested_or_left.has(string) {
+      fail Refusal {
+        message: "\"{fishery.water[string].string.name}\" can't be left, as this trip doesn't request it",
+      }
+    }
+
+    left.push_unique(string)
+  }
+
+  left.sorted()
+}
+
+// Returns the strings that are still requested. If a left one is in their way, the boat would have
+// to lift either it or a string from under it, so there's no trip.
+fn without_left(water: [Laid], requested_or_left: [Size], left: [Size]) -> List<Size> {
+  proved require is_selection(water, requested_or_left), is_selection(water, left)
+
+  spec rest = requested_or_left.filter(string => not left.has(string))
+  claim if succeeds { result == rest and is_selection(water, result) }
+  claim succeeds
+    == (rest.size > 0 and every string in left { not with_blockers(water, rest, true).has(string) })
+
+  requested = requested_or_left.filter(string => not left.has(string))
+  if requested.is_empty() {
+    fail Refusal { message: "every string is left to soak, so nothing remains to request" }
+  }
+
+  if soaking.first_in_the_way(water, left, requested) is some(string) {
+    fail Refusal { message: report.why_not_left(water, string, requested) }
+  }
+
+  requested
+}
