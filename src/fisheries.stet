@@ -39,6 +39,10 @@ pub spec fn is_named(laid: Laid, name: Str) -> Bool {
   unicode.name_key(laid.string.name) == unicode.name_key(name)
 }
 
+pub spec fn is_among(water: [Laid], string: Size, names: [Text]) -> Bool {
+  string < water.size and any name in names { is_named(water[string], name) }
+}
+
 // Returns the position in the water of the string with this name.
 pub fn Fishery.find_in_water(self, name: Str) -> Size {
   // The order is for the string that was asked for, and is refused only if that isn't in the water.

@@ -8,8 +8,7 @@ import ./places
 import ./plans { Haul }
 import ./proposals { Proposal, is_clear }
 import ./requests { Request, Unrequested }
-import ./seabed { Laid, Owner, PotString }
-import ./soaking
+import ./seabed { Laid, Owner, PotString, names_of }
 import ./trips { Stop }
 import ./warnings
 
@@ -126,23 +125,6 @@ fn mention(title: Str, strings: [Text]) -> Text {
   if strings.is_empty() { "" } else { safe_line("{title}: {strings.join(", ")}.") }
 }
 
-// The refusal for a left string that's in the way. It names the strings to leave along with it.
-pub fn why_not_left(water: [Laid], left: Size, requested: [Size]) -> Text {
-  proved require left < water.size, hauling.is_selection(water, requested)
-
-  sure = soaking.held_down(water, left, requested, counts_ties: false)
-  unsure = soaking.held_down(water, left, requested, counts_ties: true)
-    .filter(string => not sure.has(string))
-
-  var reasons = List<Text>()
-  if not sure.is_empty() { reasons.push("must come up before {names(water, sure)}") }
-  if not unsure.is_empty() {
-    reasons.push("may have to come up before {names(water, unsure)} (a tie makes that UNCERTAIN)")
-  }
-
-  "\"{water[left].string.name}\" can't be left, as it {reasons.join(", and ")}"
-}
-
 fn safe_line(text: Str) -> Text { "{printf.replace_control_chars(text)}\n" }
 
 fn stop_row(water: [Laid], stop: Stop, is_requested: Bool) -> List<Text> {
@@ -167,9 +149,9 @@ fn why_text(water: [Laid], haul: Haul, is_requested: Bool) -> Text {
 
   var reasons = List<Text>()
   if is_requested { reasons.push("requested") }
-  if not haul.lies_on.is_empty() { reasons.push("lies on {names(water, haul.lies_on)}") }
+  if not haul.lies_on.is_empty() { reasons.push("lies on {names_of(water, haul.lies_on)}") }
   if not haul.tied_with.is_empty() {
-    reasons.push("UNCERTAIN with {names(water, haul.tied_with)}")
+    reasons.push("UNCERTAIN with {names_of(water, haul.tied_with)}")
   }
 
   why = reasons.join("; ")
@@ -193,11 +175,15 @@ fn call_rows(water: [Laid], hauls: [Haul], skipper: Owner) -> List<List<Text>> {
   spec owners = plans.owners_to_call(water, hauls, skipper)
   claim result.size == owners.size
   claim every i, owner in owners {
-    result[i] == [owner.name, owner.phone, names(water, plans.strings_of(owner, water, hauls))]
+    result[i] == [owner.name, owner.phone, names_of(water, plans.strings_of(owner, water, hauls))]
   }
 
   plans.owners_to_call(water, hauls, skipper).map(owner => {
-    row: List<Text> = [owner.name, owner.phone, names(water, plans.strings_of(owner, water, hauls))]
+    row: List<Text> = [
+      owner.name,
+      owner.phone,
+      names_of(water, plans.strings_of(owner, water, hauls)),
+    ]
     row
   })
 }
@@ -279,12 +265,6 @@ fn verdict(crossed: [Text], rivals: [Text]) -> Text {
 fn check_summary(line_count: Int, clear_count: Int) -> Text {
   lines = line_count.with_noun("proposed line", "proposed lines")
   "{lines}, with {clear_count.with_commas()} clear of everything in the water.\n"
-}
-
-fn names(water: [Laid], strings: [Size]) -> Text {
-  proved require every string in strings { string < water.size }
-
-  strings.map(string => water[string].string.name).join(", ")
 }
 
 // Leaves out seconds only if they're zero, so that different times never look the same.

@@ -1,9 +1,8 @@
 // Works out what a trip is for, from the owner and the names that were typed.
-import ./fisheries { Fishery, Refusal, is_named }
-import ./hauling { is_selection, with_blockers }
+import ./fisheries { Fishery, Refusal, is_among, is_named }
+import ./hauling { is_selection }
 import ./logbook { StringId }
 import ./owners
-import ./report
 import ./seabed { Laid, Owner, PotString }
 import ./soaking
 import ./trips
@@ -98,14 +97,14 @@ pub fn for_trip(
     (find_each_in_water(fishery, names), List<StringId>(), List<StringId>())
   }
 
-  left = find_left(fishery, requested_or_left, names_to_leave)
+  left = soaking.find_left(fishery, requested_or_left, names_to_leave)
   if requested_or_left.is_empty() {
     fail Refusal { message: "the log says that {owner.name} has no strings in the water" }
   }
 
   Request {
     owner,
-    requested: without_left(fishery.water, requested_or_left, left),
+    requested: soaking.without_left(fishery.water, requested_or_left, left),
     unrequested: Unrequested {
       ashore,
       left: left.map(string => fishery.water[string].id),
@@ -153,63 +152,4 @@ fn find_each_in_water(fishery: Fishery, names: [Text]) -> List<Size> {
   var strings = List<Size>()
   for name in names { strings.push_unique(fishery.find_in_water(name)) }
   strings
-}
-
-spec fn is_among(water: [Laid], string: Size, names: [Text]) -> Bool {
-  string < water.size and any name in names { is_named(water[string], name) }
-}
-
-// Returns the strings to leave, in the order of the file.
-fn find_left(fishery: Fishery, requested_or_left: [Size], names: [Text]) -> List<Size> {
-  proved require is_selection(fishery.water, requested_or_left)
-  claim succeeds == every name in names {
-    any string in requested_or_left { is_named(fishery.water[string], name) }
-  }
-
-  claim if succeeds {
-    is_selection(fishery.water, result)
-      and result.is_sorted()
-      and every string in 0..fishery.water.size {
-        result.has(string) == is_among(fishery.water, string, names)
-      }
-  }
-
-  var left = List<Size>()
-  for name in names {
-    invariant is_selection(fishery.water, left)
-
-    string = fishery.find_in_water(name)
-    prove every other, laid in fishery.water { is_named(laid, name) == (other == string) }
-    if not requested_or_left.has(string) {
-      fail Refusal {
-        message: "\"{fishery.water[string].string.name}\" can't be left, as this trip doesn't request it",
-      }
-    }
-
-    left.push_unique(string)
-  }
-
-  left.sorted()
-}
-
-// Returns the strings that are still requested. If a left one is in their way, the boat would have
-// to lift either it or a string from under it, so there's no trip.
-fn without_left(water: [Laid], requested_or_left: [Size], left: [Size]) -> List<Size> {
-  proved require is_selection(water, requested_or_left), is_selection(water, left)
-
-  spec rest = requested_or_left.filter(string => not left.has(string))
-  claim if succeeds { result == rest and is_selection(water, result) }
-  claim succeeds
-    == (rest.size > 0 and every string in left { not with_blockers(water, rest, true).has(string) })
-
-  requested = requested_or_left.filter(string => not left.has(string))
-  if requested.is_empty() {
-    fail Refusal { message: "every string is left to soak, so nothing remains to request" }
-  }
-
-  if soaking.first_in_the_way(water, left, requested) is some(string) {
-    fail Refusal { message: report.why_not_left(water, string, requested) }
-  }
-
-  requested
 }

@@ -20,6 +20,12 @@ pub data PotString { name: Text, owner: Owner, line: Line }
 // so a string that's given as a plain Size is always such a position, and never a StringId.
 pub data Laid { id: StringId, string: PotString, set_at: Moment }
 
+pub fn names_of(water: [Laid], strings: [Size]) -> Text {
+  proved require every string in strings { string < water.size }
+
+  strings.map(string => water[string].string.name).join(", ")
+}
+
 pub fn in_water(strings: [PotString], log: [Entry]) -> List<Laid> {
   proved require every entry in log { entry.string.value < strings.size }
   proved require strings.all_distinct(string => string.name)
