@@ -4,7 +4,6 @@ must only panic explicitly
 import cli
 import io
 import system
-import ./arguments
 import ./fisheries { Fishery, Refusal }
 import ./input
 import ./logbook
@@ -32,17 +31,42 @@ data TripOptions {
   leave: List<Text>,  // a string to leave on the bottom to soak
 }
 
+// Each option that a trip can take is declared in Sequence too, below.
 Options is cli.Cli {
   strings as "-s --strings FILE", log as "-l --log FILE", command as "COMMAND"
 }
 
 TripOptions is cli.Cli { leave as "--leave STRING" }
 
+// Options can't say whether a --leave came before OWNER or after it, so a trip's arguments are
+// parsed again, as one sequence. A new option in Options or TripOptions has to be added here too,
+// or every trip that uses it will be refused.
+data Sequence { strings: Text, log: Text, words: List<Word> }
+type Word = operand(Text) | leave(Text)
+
+Sequence is cli.Cli { strings as "-s --strings", log as "-l --log" }
+Word is cli.Cli { operand as "WORD", leave as "--leave" }
+
+// Returns the first string to request that follows both OWNER and a later --leave. Whoever typed it
+// may have meant to leave it.
+fn first_late_request(arguments: [Str]) -> Text? {
+  var operand_count = 0, follows_leave = false
+  for word in cli.parse<Sequence>("pots", arguments).words {
+    match word {
+      :leave(_) => follows_leave = operand_count >= 2  // The first two are `trip` and OWNER.
+      :operand(name) if follows_leave => return name
+      :operand(_) => operand_count += 1
+    }
+  }
+
+  none
+}
+
 fn read_options() -> Options {
   options = cli.read<Options>("pots", reject_repeats: true)
   typed = Env.args()
   if options.command is :trip(..)
-      and arguments.first_late_request(typed.map(word => word[..])) is some(name) {
+      and first_late_request(typed.map(word => word[..])) is some(name) {
     rule = "each string to leave needs its own --leave, and strings to haul go before it"
     fail cli.invalid("pots", system.unquoted_line("\"{name}\" comes after --leave: {rule}"))
   }
