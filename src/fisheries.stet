@@ -1,7 +1,7 @@
 // What the two files say between them: every string, the log, and what's in the water now.
 import unicode
 import ./input { Register }
-import ./logbook { Entry, StringId }
+import ./logbook { Entry, StringId, is_current_set, is_down_since }
 import ./seabed { Laid, PotString }
 
 pub type Fishery {
@@ -17,6 +17,14 @@ pub type Fishery {
     @has(laid.id) and @register.strings[laid.id.value] == laid.string
   }
 
+  // They're the ones that the log has set, and not touched since.
+  claim every laid in @water { is_down_since(@log, laid.id, laid.set_at) }
+  claim every entry in @log {
+    if is_current_set(@log, entry) {
+      any laid in @water { laid.id == entry.string }
+    }
+  }
+
 pub fn Fishery.new(take register: Register, take log: List<Entry>) -> Fishery {
   proved require every entry in log { entry.string.value < register.strings.size }
 
@@ -30,6 +38,16 @@ pub fn Fishery.string(self, id: StringId) -> read PotString {
   proved require @has(id)
 
   @register.strings[id.value]
+}
+
+// Returns when each string of the file was set, or none for one that's ashore.
+pub fn Fishery.set_times(self) -> List<Moment?> {
+  claim result.size == @register.strings.size
+  claim every row, since in result { is_down_since(@log, StringId(row), since) }
+
+  var times = List<Moment?>.filled(@register.strings.size, none)
+  for laid in @water { times[laid.id.value] = laid.set_at }
+  times
 }
 
 // Why a command can't be carried out as it was typed.

@@ -8,8 +8,18 @@ pub type Event = set | haul
 // Entries may come in any order.
 pub data WrittenEntry { string: StringId, time: Moment, has_seconds: Bool, event: Event }
 
+// A mistyped year would outrank every later entry for its string. The log's clock has no zone, so
+// it may honestly run ahead of `now`, but by less than a day.
+pub fn WrittenEntry.is_in_future(self, now: Moment) -> Bool { @time > now + 24h }
+
 // An entry with its recorded time, which can be compared with any other's.
 pub data Entry { string: StringId, time: Moment, event: Event }
+
+// The order of one string's entries. A haul and a set at one time are a reset, so the haul is
+// first.
+fn Entry.is_before(self, other: Entry) -> Bool {
+  @time < other.time or (@time == other.time and @event == :haul and other.event == :set)
+}
 
 // Whether the log shows that `later` happened after `earlier`. A time without seconds may have been
 // anywhere in its minute.
@@ -50,10 +60,18 @@ pub fn recorded(log: [WrittenEntry]) -> List<Entry> {
 }
 
 // Whether this entry is the set that put its string where it now lies: nothing was logged for that
-// string afterward. A haul at the very same time is taken to be the first half of a reset.
+// string afterward.
 pub spec fn is_current_set(log: [Entry], entry: Entry) -> Bool {
   entry.event == :set and every other in log {
     if other.string == entry.string { other.time <= entry.time }
+  }
+}
+
+// Whether `since` is the time of this string's current set, or is none because it has no such set.
+pub spec fn is_down_since(log: [Entry], string: StringId, since: Moment?) -> Bool {
+  every time: Moment {
+    set = Entry { string, time, event: :set }
+    (since == time) == (log.has(set) and is_current_set(log, set))
   }
 }
 
@@ -61,10 +79,6 @@ pub spec fn is_hauled_after(log: [Entry], entry: Entry) -> Bool {
   any other in log {
     other.string == entry.string and other.event == :haul and other.time > entry.time
   }
-}
-
-fn Entry.supersedes(self, other: Entry) -> Bool {
-  @time > other.time or (@time == other.time and @event == :set)
 }
 
 // Returns the current set of each string that's in the water, in the order of the strings.
@@ -92,10 +106,10 @@ pub fn current_sets(log: [Entry], string_count: Size) -> List<Entry> {
     }
 
     invariant every done in log[..at] {
-      latest[done.string.value] is some(last) and not (done.supersedes(last) and done != last)
+      latest[done.string.value] is some(last) and not last.is_before(done)
     }
 
-    if latest[entry.string.value] is some(last) and not entry.supersedes(last) { continue }
+    if latest[entry.string.value] is some(last) and not last.is_before(entry) { continue }
     latest[entry.string.value] = entry
   }
 
@@ -126,9 +140,8 @@ pub spec fn is_one_soak(log: [Entry], set: Entry, haul: Entry) -> Bool {
   }
 }
 
-// One string's entries, earliest first. At one time a haul comes before a set, as in a reset.
-// `down_since` is the time of its current set, if it's in the water.
-pub type History { entries: List<Entry>, last_haul: Moment?, pub readonly down_since: Moment? }
+// One string's entries, earliest first.
+pub type History { entries: List<Entry>, last_haul: Moment? }
   claim every i in 0..@entries.size {
     every j in 0..i { not @entries[i].is_before(@entries[j]) }
   }
@@ -138,36 +151,17 @@ pub type History { entries: List<Entry>, last_haul: Moment?, pub readonly down_s
   }
 
 pub spec fn History.is_of(self, log: [Entry], string: StringId) -> Bool {
-  (every entry: Entry {
+  every entry: Entry {
     @entries.has(entry) == (log.has(entry) and entry.string == string)
-  })
-    and every time: Moment {
-      set = Entry { string, time, event: :set }
-      (@down_since == time) == (log.has(set) and is_current_set(log, set))
-    }
-}
-
-fn Entry.is_before(self, other: Entry) -> Bool {
-  @time < other.time or (@time == other.time and @event == :haul and other.event == :set)
+  }
 }
 
 fn History.new(take entries: List<Entry>) -> History {
   claim every entry: Entry { result.entries.has(entry) == (old entries).has(entry) }
-  claim every time: Moment {
-    (result.down_since == time)
-      == ((any entry in old entries { entry.event == :set and entry.time == time })
-        and every entry in old entries { entry.time <= time })
-  }
 
   entries.sort_with((one, other) => one.is_before(other))
-  down_since = if entries.last() is some(last) and last.event == :set {
-    some(last.time)
-  } else {
-    none
-  }
-
   last_haul = entries.last_where(entry => entry.event == :haul)?.time
-  History { entries, last_haul, down_since }
+  History { entries, last_haul }
 }
 
 // Returns the history of each string, in the order of the strings.
@@ -213,7 +207,3 @@ pub fn History.was_hauled_from_under(self, set_at: Moment) -> Bool {
     and @entries[next - 1].time < set_at
     and @entries[next].event == :haul
 }
-
-// A mistyped year would outrank every later entry for its string. The log's clock has no zone, so
-// it may honestly run ahead of `now`, but by less than a day.
-pub fn WrittenEntry.is_in_future(self, now: Moment) -> Bool { @time > now + 24h }

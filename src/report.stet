@@ -210,7 +210,7 @@ fn warning_section(fishery: Fishery, hauls: [Haul]) -> Text {
   proved require every haul in hauls { haul.is_about(fishery.water) }
 
   listed = hauls.map(haul => fishery.water[haul.string].id)
-  rows = warnings.find(fishery.register.strings, fishery.log, listed).map(warning => {
+  rows = warnings.find(fishery, listed).map(warning => {
     (upper, lower) = (fishery.string(warning.upper), fishery.string(warning.lower))
     why: Text = match warning.reason {
       :hauled_from_under => "{lower.name} was hauled from under it"
