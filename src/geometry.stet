@@ -32,7 +32,7 @@ pub spec fn share_a_point(a: Leg, b: Leg) -> Bool {
 }
 
 // The cross product of two legs' directions, which is 0 if they're parallel.
-pub fn cross(a: Leg, b: Leg) -> Int {
+pub fn cross_product(a: Leg, b: Leg) -> Int {
   (a.to.x - a.from.x) * (b.to.y - b.from.y) - (a.to.y - a.from.y) * (b.to.x - b.from.x)
 }
 
@@ -43,7 +43,7 @@ fn is_between(value: Int, one_end: Int, other_end: Int) -> Bool {
 pub fn Leg.has(self, point: Point) -> Bool {
   is_between(point.x, @from.x, @to.x)
     and is_between(point.y, @from.y, @to.y)
-    and cross(self, Leg { from: @from, to: point }) == 0
+    and cross_product(self, Leg { from: @from, to: point }) == 0
 }
 
 // Whether two legs cross, touch or overlap.
@@ -51,14 +51,14 @@ pub fn Leg.meets(self, other: Leg) -> Bool {
   claim result == share_a_point(self, other)
 
   proof tests_are_exact(self, other)
-  whole = cross(self, other)
+  whole = cross_product(self, other)
   if whole == 0 {
     return @has(other.from) or @has(other.to) or other.has(@from) or other.has(@to)
   }
 
   // Extended forever, they'd cross at these parts of the whole way along each.
   gap = Leg { from: @from, to: other.from }
-  is_between(cross(gap, other), 0, whole) and is_between(cross(gap, self), 0, whole)
+  is_between(cross_product(gap, other), 0, whole) and is_between(cross_product(gap, self), 0, whole)
 }
 
 // An upright rectangle, which rules out most pairs of lines without looking at their legs.

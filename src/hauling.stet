@@ -59,15 +59,9 @@ spec fn has_reason(
   }
 }
 
-pub spec fn has_no_repeats(list: [Size]) -> Bool {
-  every i in 0..list.size {
-    every j in 0..i { list[j] != list[i] }
-  }
-}
-
 // Whether these are some of the strings in the water, once each.
 pub spec fn is_selection(water: [Laid], strings: [Size]) -> Bool {
-  has_no_repeats(strings) and every string in strings { string < water.size }
+  strings.all_distinct(item => item) and every string in strings { string < water.size }
 }
 
 // Returns the requested strings, then what blocks them, then what blocks those, and so on.
@@ -123,7 +117,7 @@ spec fn is_found_so_far(
   is_listed: [Bool],
 ) -> Bool {
   requested.is_prefix_of(list)
-    and has_no_repeats(list)
+    and list.all_distinct(item => item)
     and is_listed.size == water.size
     and (every string in 0..water.size { is_listed[string] == list.has(string) })
     and every string in list {
@@ -138,7 +132,7 @@ pub fn order(water: [Laid], requested: Size) -> List<Size> {
   require requested < water.size
   claim terminates
   claim never panics
-  claim result.last() == requested and has_no_repeats(result)
+  claim result.last() == requested and result.all_distinct(item => item)
   claim is_complete(water, requested, true, result)
   claim every string in result { is_needed(water, requested, true, string) }
   claim every string in result { has_reason(water, [requested], true, result, string) }

@@ -3,7 +3,7 @@ import ./hauling { is_selection, with_blockers }
 import ./lines { lines_cross }
 import ./seabed { Laid }
 
-pub spec fn cross(water: [Laid], one: Size, other: Size) -> Bool {
+pub spec fn strings_cross(water: [Laid], one: Size, other: Size) -> Bool {
   one < water.size
     and other < water.size
     and one != other
@@ -14,7 +14,7 @@ pub spec fn cross(water: [Laid], one: Size, other: Size) -> Bool {
 pub spec fn keeps_together(water: [Laid], listed: [Size], piles: [Size]) -> Bool {
   piles.size == water.size and every one in listed {
     every other in listed {
-      if cross(water, one, other) { piles[one] == piles[other] }
+      if strings_cross(water, one, other) { piles[one] == piles[other] }
     }
   }
 }
@@ -88,7 +88,7 @@ fn spread(water: [Laid], listed: [Size], first: Size, number: Size, edit piles: 
     invariant is_marked(water, listed, found, number, old piles, piles)
     invariant every i in 0..done {
       every other in listed {
-        if cross(water, found[i], other) { piles[other] != 0 }
+        if strings_cross(water, found[i], other) { piles[other] != 0 }
       }
     }
 
@@ -99,12 +99,12 @@ fn spread(water: [Laid], listed: [Size], first: Size, number: Size, edit piles: 
       invariant is_marked(water, listed, found, number, old piles, piles)
       invariant every i in 0..done {
         every near in listed {
-          if cross(water, found[i], near) { piles[near] != 0 }
+          if strings_cross(water, found[i], near) { piles[near] != 0 }
         }
       }
 
       invariant every near in listed[..at] {
-        if cross(water, string, near) { piles[near] != 0 }
+        if strings_cross(water, string, near) { piles[near] != 0 }
       }
 
       if piles[other] == 0 and line.crosses(water[other].string.line) {
@@ -141,7 +141,7 @@ spec fn is_marked(
 pub proof fn crossings_are_mutual(water: [Laid]) {
   claim every one in 0..water.size {
     every other in 0..water.size {
-      if cross(water, one, other) { cross(water, other, one) }
+      if strings_cross(water, one, other) { strings_cross(water, other, one) }
     }
   } by {
     lines.crossing_is_mutual(water[one].string.line, water[other].string.line)

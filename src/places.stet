@@ -1,7 +1,7 @@
 // Where two lines meet, for people to read. Nothing is decided from these, so they may be rounded.
 part proofs/places
 
-import ./geometry { Coordinate, Leg, Parts, Point, cross, is_same_point, share_a_point }
+import ./geometry { Coordinate, Leg, Parts, Point, cross_product, is_same_point, share_a_point }
 import ./lines { Line, lines_cross }
 
 // A point is rounded to the nearest meter. An overlap's ends are bends, so they're exact.
@@ -94,9 +94,9 @@ fn meeting_place(a: Leg, b: Leg) -> Place {
   claim result.is_true_of(a, b)
 
   prove a.meets(b)
-  whole = cross(a, b)
+  whole = cross_product(a, b)
   if whole != 0 {
-    share = cross(Leg { from: a.from, to: b.from }, b)
+    share = cross_product(Leg { from: a.from, to: b.from }, b)
     at = Point {
       x: part_way(a.from.x, a.to.x, share, whole),
       y: part_way(a.from.y, a.to.y, share, whole),

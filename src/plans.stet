@@ -1,5 +1,5 @@
 // A hauling order as a skipper gets it: numbered steps, the reason for each, and whom to call.
-import ./hauling { has_no_repeats }
+import ./hauling
 import ./lines
 import ./seabed { Laid, Owner, is_tied_with, layer, lies_on }
 
@@ -59,7 +59,7 @@ pub fn plan(water: [Laid], requested: Size) -> List<Haul> {
 
   // No reason is given twice, and no string is on the list without one.
   claim every haul in result {
-    has_no_repeats(haul.lies_on) and has_no_repeats(haul.tied_with)
+    haul.lies_on.all_distinct(item => item) and haul.tied_with.all_distinct(item => item)
   }
 
   claim every haul in result {
@@ -92,8 +92,8 @@ pub fn Haul.new(water: [Laid], among: [Size], string: Size, step: Int, is_sure: 
   proved require string < water.size, every other in among { other < water.size }
   claim result.string == string and result.step == step and result.is_sure == is_sure
   claim result.is_about(water)
-  claim if has_no_repeats(among) {
-    has_no_repeats(result.lies_on) and has_no_repeats(result.tied_with)
+  claim if among.all_distinct(item => item) {
+    result.lies_on.all_distinct(item => item) and result.tied_with.all_distinct(item => item)
   }
 
   claim every other: Size {
@@ -114,15 +114,15 @@ pub fn Haul.new(water: [Laid], among: [Size], string: Size, step: Int, is_sure: 
   }
 }
 
-fn strings_under(water: [Laid], string: Size, order: [Size]) -> List<Size> {
-  proved require string < water.size, every other in order { other < water.size }
+fn strings_under(water: [Laid], string: Size, among: [Size]) -> List<Size> {
+  proved require string < water.size, every other in among { other < water.size }
   claim every other: Size {
-    result.has(other) == (order.has(other) and lies_on(water[string], water[other]))
+    result.has(other) == (among.has(other) and lies_on(water[string], water[other]))
   }
 
-  claim if has_no_repeats(order) { has_no_repeats(result) }
+  claim if among.all_distinct(item => item) { result.all_distinct(item => item) }
 
-  order.filter(other => layer(water[string], water[other]) == :on_top)
+  among.filter(other => layer(water[string], water[other]) == :on_top)
 }
 
 fn ties_of(water: [Laid], string: Size, among: [Size]) -> List<Size> {
@@ -132,7 +132,7 @@ fn ties_of(water: [Laid], string: Size, among: [Size]) -> List<Size> {
       == (among.has(other) and other != string and is_tied_with(water[string], water[other]))
   }
 
-  claim if has_no_repeats(among) { has_no_repeats(result) }
+  claim if among.all_distinct(item => item) { result.all_distinct(item => item) }
 
   var ties = among.filter(other => {
     other != string
@@ -140,6 +140,8 @@ fn ties_of(water: [Laid], string: Size, among: [Size]) -> List<Size> {
       and layer(water[string], water[other]) == :uncertain
   })
 
+  // Ties are named in the order of the file. `among` may not have them so, as an order's requested
+  // string comes last.
   ties.sort()
   ties
 }
@@ -204,7 +206,7 @@ pub fn strings_of(owner: Owner, water: [Laid], hauls: [Haul]) -> List<Size> {
       == (hauls.any(haul => haul.string == string) and water[string].string.owner == owner)
   }
 
-  claim if has_no_repeats(hauls.map(haul => haul.string)) { has_no_repeats(result) }
+  claim if hauls.all_distinct(haul => haul.string) { result.all_distinct(item => item) }
 
   hauls.map(haul => haul.string).filter(string => water[string].string.owner == owner)
 }

@@ -1,8 +1,8 @@
 // A boat's whole trip: the orders for several strings as one list, pile by pile.
 part proofs/trips
 
-import ./hauling { has_no_repeats, is_selection, with_blockers }
-import ./piles { cross, keeps_together }
+import ./hauling { is_selection, with_blockers }
+import ./piles { strings_cross, keeps_together }
 import ./plans { Haul, Turn }
 import ./seabed { Laid, is_tied_with, lies_on }
 
@@ -12,8 +12,8 @@ pub data Stop { pile: Size, haul: Haul, back_after: Int? }
 // Whether a haul names, once each, just the listed strings that it lies on and is tied with.
 pub spec fn gives_reasons(water: [Laid], listed: [Size], haul: Haul) -> Bool {
   haul.is_about(water)
-    and has_no_repeats(haul.lies_on)
-    and has_no_repeats(haul.tied_with)
+    and haul.lies_on.all_distinct(item => item)
+    and haul.tied_with.all_distinct(item => item)
     and every other in 0..water.size {
       haul.lies_on.has(other) == (listed.has(other) and lies_on(water[haul.string], water[other]))
         and haul.tied_with.has(other)
@@ -30,15 +30,17 @@ pub spec fn follows(haul: Haul, previous: Haul) -> Bool {
 // if they all have earlier steps than its own.
 pub spec fn goes_back_in_time(water: [Laid], stops: [Stop], stop: Stop) -> Bool {
   last = stop.back_after else return every other in stops {
-    if cross(water, stop.haul.string, other.haul.string) { other.haul.step < stop.haul.step }
+    if strings_cross(water, stop.haul.string, other.haul.string) {
+      other.haul.step < stop.haul.step
+    }
   }
 
   last >= stop.haul.step
     and (every other in stops {
-      if cross(water, stop.haul.string, other.haul.string) { other.haul.step <= last }
+      if strings_cross(water, stop.haul.string, other.haul.string) { other.haul.step <= last }
     })
     and any other in stops {
-      cross(water, stop.haul.string, other.haul.string) and other.haul.step == last
+      strings_cross(water, stop.haul.string, other.haul.string) and other.haul.step == last
     }
 }
 
@@ -46,7 +48,7 @@ pub spec fn goes_back_in_time(water: [Laid], stops: [Stop], stop: Stop) -> Bool 
 pub spec fn has_all_blockers(water: [Laid], listed: [Size]) -> Bool {
   every lower in listed {
     every upper in 0..water.size {
-      if cross(water, upper, lower) and water[upper].set_at >= water[lower].set_at {
+      if strings_cross(water, upper, lower) and water[upper].set_at >= water[lower].set_at {
         listed.has(upper)
       }
     }
@@ -67,7 +69,7 @@ pub fn plan(water: [Laid], requested: [Size]) -> List<Stop> {
 
   claim every one in result {
     every other in result {
-      if cross(water, one.haul.string, other.haul.string) { one.pile == other.pile }
+      if strings_cross(water, one.haul.string, other.haul.string) { one.pile == other.pile }
     }
   }
 
@@ -103,7 +105,9 @@ pub fn plan(water: [Laid], requested: [Size]) -> List<Stop> {
   prove every haul in hauls { listed.has(haul.string) }
   prove every one in hauls {
     every other in hauls {
-      if cross(water, one.string, other.string) { pile_of[one.string] == pile_of[other.string] }
+      if strings_cross(water, one.string, other.string) {
+        pile_of[one.string] == pile_of[other.string]
+      }
     }
   }
 
@@ -126,7 +130,7 @@ fn with_set_backs(water: [Laid], listed: [Size], hauls: [Haul], pile_of: [Size])
 
   proved require every one in hauls {
     every other in hauls {
-      if cross(water, one.string, other.string) {
+      if strings_cross(water, one.string, other.string) {
         (one.step < other.step) == (water[one.string].set_at > water[other.string].set_at)
       }
     }
@@ -144,7 +148,7 @@ fn with_set_backs(water: [Laid], listed: [Size], hauls: [Haul], pile_of: [Size])
   prove every one in hauls {
     every other in hauls {
       (one.lies_on.has(other.string) or one.tied_with.has(other.string))
-        == (cross(water, one.string, other.string) and other.step >= one.step)
+        == (strings_cross(water, one.string, other.string) and other.step >= one.step)
     }
   }
 

@@ -10,15 +10,15 @@ proof fn witness(a: Leg, b: Leg, parts: Parts) {
 
 // Legs that aren't parallel: Cramer's rule gives the only candidate.
 proof fn slanted_legs(a: Leg, b: Leg) {
-  require cross(a, b) != 0
+  require cross_product(a, b) != 0
   claim share_a_point(a, b)
-    == (is_between(cross(Leg { from: a.from, to: b.from }, b), 0, cross(a, b))
-      and is_between(cross(Leg { from: a.from, to: b.from }, a), 0, cross(a, b)))
+    == (is_between(cross_product(Leg { from: a.from, to: b.from }, b), 0, cross_product(a, b))
+      and is_between(cross_product(Leg { from: a.from, to: b.from }, a), 0, cross_product(a, b)))
 
   gap = Leg { from: a.from, to: b.from }
-  whole = cross(a, b)
-  first = cross(gap, b)
-  second = cross(gap, a)
+  whole = cross_product(a, b)
+  first = cross_product(gap, b)
+  second = cross_product(gap, a)
   if is_between(first, 0, whole) and is_between(second, 0, whole) {
     if whole > 0 {
       witness(a, b, Parts { first, second, whole })
@@ -65,14 +65,14 @@ proof fn end_on_leg(a: Leg, b: Leg) {
 
 // Parallel legs that share a point are in line, so one has an end on the other.
 proof fn parallel_legs(a: Leg, b: Leg, parts: Parts) {
-  require cross(a, b) == 0, is_same_point(a, b, parts)
+  require cross_product(a, b) == 0, is_same_point(a, b, parts)
   claim a.has(b.from) or a.has(b.to) or b.has(a.from) or b.has(a.to)
 
   // Each leg's ends are in line with the other leg.
-  prove cross(a, Leg { from: a.from, to: b.from }) == 0
-    and cross(a, Leg { from: a.from, to: b.to }) == 0
-    and cross(b, Leg { from: b.from, to: a.from }) == 0
-    and cross(b, Leg { from: b.from, to: a.to }) == 0
+  prove cross_product(a, Leg { from: a.from, to: b.from }) == 0
+    and cross_product(a, Leg { from: a.from, to: b.to }) == 0
+    and cross_product(b, Leg { from: b.from, to: a.from }) == 0
+    and cross_product(b, Leg { from: b.from, to: a.to }) == 0
 
   // The shared point is within both legs on each axis.
   ranges_overlap(a.from.x, a.to.x, b.from.x, b.to.x, parts)
@@ -93,7 +93,7 @@ proof fn parallel_legs(a: Leg, b: Leg, parts: Parts) {
 
 // For a point in line with a leg that isn't upright, it's enough to compare x.
 proof fn x_decides(leg: Leg, point: Point) {
-  require leg.from.x != leg.to.x, cross(leg, Leg { from: leg.from, to: point }) == 0
+  require leg.from.x != leg.to.x, cross_product(leg, Leg { from: leg.from, to: point }) == 0
   claim if is_between(point.x, leg.from.x, leg.to.x) { leg.has(point) }
 }
 
@@ -107,14 +107,14 @@ proof fn ranges_overlap(a_from: Int, a_to: Int, b_from: Int, b_to: Int, parts: P
 
 proof fn tests_are_exact(a: Leg, b: Leg) {
   claim share_a_point(a, b)
-    == if cross(a, b) == 0 {
+    == if cross_product(a, b) == 0 {
       a.has(b.from) or a.has(b.to) or b.has(a.from) or b.has(a.to)
     } else {
-      is_between(cross(Leg { from: a.from, to: b.from }, b), 0, cross(a, b))
-        and is_between(cross(Leg { from: a.from, to: b.from }, a), 0, cross(a, b))
+      is_between(cross_product(Leg { from: a.from, to: b.from }, b), 0, cross_product(a, b))
+        and is_between(cross_product(Leg { from: a.from, to: b.from }, a), 0, cross_product(a, b))
     }
 
-  if cross(a, b) != 0 {
+  if cross_product(a, b) != 0 {
     slanted_legs(a, b)
   } else if a.has(b.from) or a.has(b.to) {
     end_on_leg(a, b)

@@ -2,27 +2,27 @@
 part of places
 
 proof fn rounded_crossing_is_near(a: Leg, b: Leg, at: Point) {
-  require share_a_point(a, b), cross(a, b) != 0
+  require share_a_point(a, b), cross_product(a, b) != 0
   require is_nearest(
     at.x,
     a.from.x,
     a.to.x,
-    cross(Leg { from: a.from, to: b.from }, b),
-    cross(a, b),
+    cross_product(Leg { from: a.from, to: b.from }, b),
+    cross_product(a, b),
   )
   require is_nearest(
     at.y,
     a.from.y,
     a.to.y,
-    cross(Leg { from: a.from, to: b.from }, b),
-    cross(a, b),
+    cross_product(Leg { from: a.from, to: b.from }, b),
+    cross_product(a, b),
   )
   claim meet_near(a, b, at)
 
   prove a.meets(b)
 
   gap = Leg { from: a.from, to: b.from }
-  (first, second, whole) = (cross(gap, b), cross(gap, a), cross(a, b))
+  (first, second, whole) = (cross_product(gap, b), cross_product(gap, a), cross_product(a, b))
   if whole > 0 {
     witness(a, b, at, Parts { first, second, whole })
   } else {

@@ -34,7 +34,7 @@ spec fn Morning.follows(self, water: [Laid], stops: [Stop]) -> Bool {
     every other in stops {
       (ours, theirs) = (one.haul.string, other.haul.string)
       is_upper_of_tie = one.haul.step == other.haul.step
-        and cross(water, ours, theirs)
+        and strings_cross(water, ours, theirs)
         and @height[ours] > @height[theirs]
       ours < water.size
         and theirs < water.size
@@ -51,7 +51,7 @@ spec fn Morning.follows(self, water: [Laid], stops: [Stop]) -> Bool {
 spec fn Morning.fouls(self, water: [Laid], stops: [Stop], upper: Size, lower: Size) -> Bool {
   require @is_about(water)
 
-  cross(water, upper, lower)
+  strings_cross(water, upper, lower)
     and if @hauls(stops, upper) and @lifted[upper] < @lifted[lower] {
       @set_back[upper] <= @lifted[lower]
     } else {
@@ -75,9 +75,9 @@ pub proof fn nothing_is_lifted_from_under(
 
   claim not morning.fouls(water, stops, upper, lower)
 
-  if not cross(water, upper, lower) { return }
+  if not strings_cross(water, upper, lower) { return }
   piles.crossings_are_mutual(water)
-  prove cross(water, lower, upper)
+  prove strings_cross(water, lower, upper)
   prove with_blockers(water, requested, true).has(lower)
 
   // A string that isn't listed stays where it was, which is underneath.
