@@ -129,7 +129,7 @@ spec fn is_found_so_far(
 
 // Returns the strings to haul, ending with the requested one.
 pub fn order(water: [Laid], requested: Size) -> List<Size> {
-  require requested < water.size
+  proved require requested < water.size
   claim terminates
   claim never panics
   claim result.last() == requested and result.all_distinct(item => item)
@@ -159,7 +159,7 @@ pub fn order(water: [Laid], requested: Size) -> List<Size> {
 
 // Returns those of the order's strings that have to come up however the ties turn out.
 pub fn surely_needed(water: [Laid], requested: Size) -> List<Size> {
-  require requested < water.size
+  proved require requested < water.size
   claim terminates
   claim never panics
   claim is_complete(water, requested, false, result)

@@ -83,7 +83,7 @@ pub spec fn is_hauled_after(log: [Entry], entry: Entry) -> Bool {
 
 // Returns the current set of each string that's in the water, in the order of the strings.
 pub fn current_sets(log: [Entry], string_count: Size) -> List<Entry> {
-  require every entry in log { entry.string.value < string_count }
+  proved require every entry in log { entry.string.value < string_count }
   claim every entry in result { log.has(entry) and is_current_set(log, entry) }
   claim every entry in log {
     if is_current_set(log, entry) { result.has(entry) }

@@ -20,7 +20,7 @@ pub spec fn Haul.is_about(self, water: [Laid]) -> Bool {
 }
 
 pub fn plan(water: [Laid], requested: Size) -> List<Haul> {
-  require requested < water.size
+  proved require requested < water.size
   claim every haul in result { haul.is_about(water) }
   claim result.map(haul => haul.string) == hauling.order(water, requested)
   claim every haul in result {
@@ -181,7 +181,7 @@ pub fn step_numbers(turns: [Turn]) -> List<Int> {
 
 // Returns the owners of the plan's strings, apart from the one whose plan it is.
 pub fn owners_to_call(water: [Laid], hauls: [Haul], skipper: Owner) -> List<Owner> {
-  require every haul in hauls { haul.string < water.size }
+  proved require every haul in hauls { haul.string < water.size }
   claim every owner: Owner {
     result.has(owner)
       == (owner != skipper and hauls.any(haul => water[haul.string].string.owner == owner))
@@ -200,7 +200,7 @@ pub fn owners_to_call(water: [Laid], hauls: [Haul], skipper: Owner) -> List<Owne
 
 // Returns the strings to name in a call to this owner: theirs that are in the plan, in its order.
 pub fn strings_of(owner: Owner, water: [Laid], hauls: [Haul]) -> List<Size> {
-  require every haul in hauls { haul.string < water.size }
+  proved require every haul in hauls { haul.string < water.size }
   claim every string: Size {
     result.has(string)
       == (hauls.any(haul => haul.string == string) and water[string].string.owner == owner)

@@ -29,7 +29,7 @@ pub fn strings_crossed(proposal: Proposal, water: [Laid]) -> List<Size> {
 // Returns the other proposals that one crosses. Two lines can each be clear, and still not be clear
 // together.
 pub fn rivals(proposals: [Proposal], position: Size) -> List<Size> {
-  require position < proposals.size
+  proved require position < proposals.size
   claim every other: Size {
     result.has(other)
       == (other < proposals.size

@@ -40,7 +40,7 @@ fn crossings_summary(string_count: Int, pair_count: Int) -> Text {
 }
 
 pub fn order(fishery: Fishery, requested: Size) -> Text {
-  require requested < fishery.water.size
+  proved require requested < fishery.water.size
 
   // The first line counts the other strings that must come up, and those that depend on a tie.
   spec listed = hauling.order(fishery.water, requested)
@@ -169,7 +169,7 @@ fn ties_and_calls(water: [Laid], hauls: [Haul], skipper: Owner) -> Text {
 }
 
 fn call_rows(water: [Laid], hauls: [Haul], skipper: Owner) -> List<List<Text>> {
-  require every haul in hauls { haul.string < water.size }
+  proved require every haul in hauls { haul.string < water.size }
 
   // Each person gets one row, with their own phone and their own strings.
   spec owners = plans.owners_to_call(water, hauls, skipper)
