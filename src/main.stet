@@ -12,6 +12,8 @@ import ./requests
 import ./seabed
 import ./sheets { Mistake }
 
+// A new option has to go both here and in Sequence, below.
+
 // Finds where pot strings lie across each other, and what order to haul them in.
 data Options {
   strings: cli.File,  // CSV file with the columns string, owner, phone and bends
@@ -31,7 +33,6 @@ data TripOptions {
   leave: List<Text>,  // a string to leave on the bottom to soak
 }
 
-// Each option that a trip can take is declared in Sequence too, below.
 Options is cli.Cli {
   strings as "-s --strings FILE", log as "-l --log FILE", command as "COMMAND"
 }

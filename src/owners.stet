@@ -47,22 +47,19 @@ pub fn strings_ashore(owner: Owner, strings: [PotString], water: [Laid]) -> List
   }
 
   in_water = Set.of(water.map(laid => laid.id))
-  ids_where(strings, string => string.owner == owner).filter(id => not in_water.has(id))
+  all_ids(strings).filter(id => strings[id.value].owner == owner and not in_water.has(id))
 }
 
 // Returns the strings with this owner's phone and another name, which may be a misspelling.
 pub fn under_other_names(owner: Owner, strings: [PotString]) -> List<StringId> {
-  ids_where(
-    strings,
-    string => string.owner.phone == owner.phone and string.owner.name != owner.name,
-  )
+  all_ids(strings).filter(id => {
+    other = strings[id.value].owner
+    other.phone == owner.phone and other.name != owner.name
+  })
 }
 
-fn ids_where(strings: [PotString], is_wanted: fn(PotString) -> Bool) -> List<StringId> {
-  var ids = List<StringId>()
-  for row, string in strings {
-    if is_wanted(string) { ids.push(StringId(row)) }
-  }
+fn all_ids(strings: [PotString]) -> List<StringId> {
+  claim every id: StringId { result.has(id) == (id.value < strings.size) }
 
-  ids
+  List.filled_by(strings.size, row => StringId(row))
 }

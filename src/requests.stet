@@ -29,6 +29,11 @@ spec fn is_requested_or_left(water: [Laid], string: Size, owner: Owner, names: [
     }
 }
 
+spec fn is_wanted(water: [Laid], string: Size, owner: Owner, names: [Text], left: [Text]) -> Bool {
+  opaque
+  is_requested_or_left(water, string, owner, names) and not is_among(water, string, left)
+}
+
 pub fn for_trip(
   fishery: Fishery,
   typed_owner: Str,
@@ -49,8 +54,7 @@ pub fn for_trip(
   claim if succeeds {
     every stop in trips.plan(water, result.requested) {
       any wanted in result.requested {
-        is_requested_or_left(water, wanted, result.owner, names)
-          and not is_among(water, wanted, names_to_leave)
+        is_wanted(water, wanted, result.owner, names, names_to_leave)
           and hauling.is_needed(water, wanted, true, stop.haul.string)
       }
     }
@@ -97,20 +101,34 @@ pub fn for_trip(
     (find_each_in_water(fishery, names), List<StringId>(), List<StringId>())
   }
 
+  prove every string in requested_or_left { is_requested_or_left(water, string, owner, names) }
   left = soaking.find_left(fishery, requested_or_left, names_to_leave)
   if requested_or_left.is_empty() {
     fail Refusal { message: "the log says that {owner.name} has no strings in the water" }
   }
 
+  requested = soaking.without_left(fishery.water, requested_or_left, left)
+  prove every wanted in requested {
+    is_requested_or_left(water, wanted, owner, names)
+      and not is_among(water, wanted, names_to_leave)
+  }
+
+  prove every wanted in requested { is_wanted(water, wanted, owner, names, names_to_leave) }
   Request {
     owner,
-    requested: soaking.without_left(fishery.water, requested_or_left, left),
-    unrequested: Unrequested {
-      ashore,
-      left: left.map(string => fishery.water[string].id),
-      same_phone,
-    },
+    requested,
+    unrequested: Unrequested { ashore, left: ids_of(fishery, left), same_phone },
   }
+}
+
+fn ids_of(fishery: Fishery, strings: [Size]) -> List<StringId> {
+  proved require is_selection(fishery.water, strings)
+  claim every string, laid in fishery.water { result.has(laid.id) == strings.has(string) }
+  claim every id in result {
+    any laid in fishery.water { laid.id == id }
+  }
+
+  strings.map(string => fishery.water[string].id)
 }
 
 fn find_owner(strings: [PotString], typed: Str) -> Owner {

@@ -25,9 +25,8 @@ pub fn find_left(fishery: Fishery, requested_or_left: [Size], names: [Text]) -> 
     string = fishery.find_in_water(name)
     prove every other, laid in fishery.water { is_named(laid, name) == (other == string) }
     if not requested_or_left.has(string) {
-      fail Refusal {
-        message: "\"{fishery.water[string].string.name}\" can't be left, as this trip doesn't request it",
-      }
+      listed_name = fishery.water[string].string.name
+      fail Refusal { message: "\"{listed_name}\" can't be left, as this trip doesn't request it" }
     }
 
     left.push_unique(string)

@@ -195,6 +195,7 @@ fn hauls_in_turn(water: [Laid], listed: [Size], sure: Set<Size>, pile_of: [Size]
   proved require is_selection(water, listed), has_all_blockers(water, listed)
   proved require keeps_together(water, listed, pile_of)
   claim is_permutation(result.map(haul => haul.string), listed)
+  claim result.all_distinct(haul => haul.string)
   claim every haul in result { gives_reasons(water, listed, haul) }
   claim every haul in result { haul.is_sure == sure.has(haul.string) }
   claim every one in result {
