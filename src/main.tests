@@ -1,30 +1,15 @@
-// These tests run the real main on a simulated machine, with the files in example/.
+// These tests run the real main on a simulated machine.
 import random
 import server/scenarios { CommandResult, run_command, start_command, write_file }
+import ./commands/harness { Files, pots, prints, refusal, with_files }
 
-const example_strings: [u8] = embed "../example/strings.csv"
-const example_log: [u8] = embed "../example/log.csv"
-const example_proposals: [u8] = embed "../example/proposals.csv"
-
-fn with_example(scene: fn()) {
-  scenarios.run(main, autostart: false, () => {
-    write_file("strings.csv", example_strings)
-    write_file("log.csv", example_log)
-    write_file("proposals.csv", example_proposals)
-    scene()
-  })
-}
-
-fn pots(command: Str) -> CommandResult { run_command("-s strings.csv -l log.csv {command}") }
-
-fn prints(lines: Str) -> CommandResult { CommandResult { stdout: "{lines}\n" } }
-
-fn stops(exit_code: u8, message: Str) -> CommandResult {
-  CommandResult { exit_code, stderr: "pots: {message}\n" }
-}
+const example_strings: Str = embed "../example/strings.csv"
+const example_log: Str = embed "../example/log.csv"
+const example_proposals: Str = embed "../example/proposals.csv"
+const example = Files { strings: example_strings, log: example_log, proposals: example_proposals }
 
 test "crossings lists who is on top, and ties apart" with scenarios {
-  with_example(() => {
+  with_files(example, () => {
     expect pots("crossings") == prints("""
       7 strings in the water, with 4 crossing pairs.
 
@@ -41,7 +26,7 @@ test "crossings lists who is on top, and ties apart" with scenarios {
 }
 
 test "order lists the steps and whom to call" with scenarios {
-  with_example(() => {
+  with_files(example, () => {
     expect pots("order a1") == prints("""
       3 strings must come up before A1 (Ann).
 
@@ -71,7 +56,7 @@ test "order lists the steps and whom to call" with scenarios {
 }
 
 test "order doesn't guess at a tie" with scenarios {
-  with_example(() => {
+  with_files(example, () => {
     expect pots("order A2") == prints("""
       1 string may have to come up before A2 (Ann).
 
@@ -91,16 +76,12 @@ test "order doesn't guess at a tie" with scenarios {
 }
 
 test "order counts what's sure apart from what depends on a tie" with scenarios {
-  with_example(() => {
-    write_file(
-      "log.csv",
-      """
-        time,string,event
-        2027-01-03 07:00:00,A1,set
-        2027-01-03 07:00:20,B1,set
-        2027-01-03 07:00:20,C1,set
-        """,
-    )
+  log: List<Str> = [
+    "2027-01-03 07:00:00,A1,set",
+    "2027-01-03 07:00:20,B1,set",
+    "2027-01-03 07:00:20,C1,set",
+  ]
+  with_files(example.logging(log), () => {
     output = pots("order A1").stdout
     expect output.starts_with("1 string must come up before A1 (Ann), and 1 more may have to.\n")
     expect output.contains("B1 (Bo)    2027-01-03 07:00:20  lies on A1; UNCERTAIN with C1\n")
@@ -109,26 +90,19 @@ test "order counts what's sure apart from what depends on a tie" with scenarios 
 }
 
 // B1 crosses both A1 and C1, and the proposed line crosses only B1.
-fn with_log(rows: [Str], scene: fn()) {
-  with_example(() => {
-    write_file(
-      "strings.csv",
-      """
-        string,owner,phone,bends
-        A1,Ann,555-0101,0 0; 400 0
-        B1,Bo,555-0102,200 -100; 200 100
-        C1,Cara,555-0103,100 50; 300 50
-        """,
-    )
-    write_file("log.csv", "time,string,event\n{rows.join("\n")}\n")
-    write_file("proposals.csv", "line,bends\nSouth,100 -50; 300 -50\n")
-    scene()
-  })
+const ladder = Files {
+  strings: """
+    string,owner,phone,bends
+    A1,Ann,555-0101,0 0; 400 0
+    B1,Bo,555-0102,200 -100; 200 100
+    C1,Cara,555-0103,100 50; 300 50
+    """,
+  proposals: "line,bends\nSouth,100 -50; 300 -50\n",
 }
 
 test "a set without seconds is tied with a set in the same minute" with scenarios {
   log: List<Str> = ["2027-01-04 06:30:20,A1,set", "2027-01-04 06:30,B1,set"]
-  with_log(log, () => {
+  with_files(ladder.logging(log), () => {
     expect pots("order A1") == prints("""
       1 string may have to come up before A1 (Ann).
 
@@ -158,7 +132,7 @@ test "a reset without seconds doesn't leave a string ashore" with scenarios {
     "2027-01-04 06:30:20,B1,haul",
     "2027-01-04 06:30,B1,set",
   ]
-  with_log(log, () => {
+  with_files(ladder.logging(log), () => {
     expect pots("order A1") == prints("""
       1 string must come up before A1 (Ann).
 
@@ -182,7 +156,7 @@ test "a minute's last second is tied with it, and the next minute isn't" with sc
     "2027-01-04 06:30:59,B1,set",
     "2027-01-04 06:31:00,C1,set",
   ]
-  with_log(log, () => {
+  with_files(ladder.logging(log), () => {
     expect pots("crossings") == prints("""
       3 strings in the water, with 2 crossing pairs.
 
@@ -202,7 +176,7 @@ test "a minute whose entries all have seconds keeps them, even if they're 00" wi
     "2027-01-04 06:30:20,B1,set",
     "2027-01-03 06:30,C1,set",
   ]
-  with_log(log, () => {
+  with_files(ladder.logging(log), () => {
     expect pots("order A1") == prints("""
       1 string must come up before A1 (Ann).
 
@@ -217,7 +191,7 @@ test "a minute whose entries all have seconds keeps them, even if they're 00" wi
 }
 
 test "a whole second is before its fractions" with scenarios {
-  with_log(["2027-01-04 06:30:20.5,B1,set", "2027-01-04 06:30:20,A1,set"], () => {
+  with_files(ladder.logging(["2027-01-04 06:30:20.5,B1,set", "2027-01-04 06:30:20,A1,set"]), () => {
     expect pots("order A1").stdout.starts_with("1 string must come up before A1 (Ann).\n")
     expect pots("order B1").stdout.starts_with("Nothing lies on B1 (Bo).\n")
   })
@@ -230,7 +204,7 @@ test "a haul without seconds ties the other strings that were set in its minute"
     "2027-01-03 07:00,C1,set",
     "2027-01-04 06:30,C1,haul",
   ]
-  with_log(log, () => {
+  with_files(ladder.logging(log), () => {
     expect pots("order B1") == prints("""
       1 string may have to come up before B1 (Bo).
 
@@ -255,7 +229,7 @@ test "the second before a minute isn't tied with it" with scenarios {
     "2027-01-04 06:30,B1,set",
     "2027-01-04 06:30:05,C1,set",
   ]
-  with_log(log, () => {
+  with_files(ladder.logging(log), () => {
     expect pots("order A1") == prints("""
       1 string must come up before A1 (Ann), and 1 more may have to.
 
@@ -282,7 +256,7 @@ test "a proposal crosses a string that was reset without seconds" with scenarios
     "2027-01-04 06:30:20,B1,haul",
     "2027-01-04 06:30,B1,set",
   ]
-  with_log(log, () => {
+  with_files(ladder.logging(log), () => {
     expect pots("check proposals.csv") == prints("""
       1 proposed line, with 0 clear of everything in the water.
 
@@ -294,27 +268,23 @@ test "a proposal crosses a string that was reset without seconds" with scenarios
 
 test "owners who share a name or a phone each get a call, even the asker's namesake"
     with scenarios {
-  with_example(() => {
-    write_file(
-      "strings.csv",
-      """
-        string,owner,phone,bends
-        A1,Ann,555-0101,0 0; 100 0
-        A2,Ann,555-0199,10 -5; 10 5
-        B1,Bo,555-0102,20 -5; 20 5
-        B2,Bo,555-0188,30 -5; 30 5
-        B3,Bo,555-0102,40 -5; 40 5
-        C1,Cara,555-0101,50 -5; 50 5
-        A3,Ann,555-0101,60 -5; 60 5
-        """,
-    )
+  strings = """
+    string,owner,phone,bends
+    A1,Ann,555-0101,0 0; 100 0
+    A2,Ann,555-0199,10 -5; 10 5
+    B1,Bo,555-0102,20 -5; 20 5
+    B2,Bo,555-0188,30 -5; 30 5
+    B3,Bo,555-0102,40 -5; 40 5
+    C1,Cara,555-0101,50 -5; 50 5
+    A3,Ann,555-0101,60 -5; 60 5
+    """
 
-    var log = "time,string,event\n"
-    for hour, name in ["A1", "A2", "B1", "B2", "B3", "C1", "A3"] {
-      log += "2027-01-03 0{hour}:00,{name},set\n"
-    }
+  var log = "time,string,event\n"
+  for hour, name in ["A1", "A2", "B1", "B2", "B3", "C1", "A3"] {
+    log += "2027-01-03 0{hour}:00,{name},set\n"
+  }
 
-    write_file("log.csv", log)
+  with_files(Files { strings, log }, () => {
     expect pots("order A1").stdout.cut_text("requested\n\n").1 == """
       Call  Phone     About
       Cara  555-0101  C1
@@ -328,66 +298,55 @@ test "owners who share a name or a phone each get a call, even the asker's names
 
 test "two neighbors who are each written as a ditto mark aren't taken for one owner"
     with scenarios {
-  with_example(() => {
-    // This is how a spreadsheet saves a cell that holds just a ditto mark.
-    ditto = `""""`
-    write_file(
-      "strings.csv",
-      """
-        string,owner,phone,bends
-        A2,Ann,555-0101,0 50; 100 50
-        A1,{ditto},{ditto},0 0; 100 0
-        B2,Bo,555-0102,200 -5; 200 5
-        B1,{ditto},{ditto},20 -5; 20 5
-        """,
-    )
-    write_file("log.csv", "time,string,event\n2027-01-03 07:00,A1,set\n2027-01-04 07:00,B1,set")
+  // This is how a spreadsheet saves a cell that holds just a ditto mark.
+  ditto = `""""`
+  strings = """
+    string,owner,phone,bends
+    A2,Ann,555-0101,0 50; 100 50
+    A1,{ditto},{ditto},0 0; 100 0
+    B2,Bo,555-0102,200 -5; 200 5
+    B1,{ditto},{ditto},20 -5; 20 5
+    """
+  with_files(Files { ..pair, strings }, () => {
     expect pots("order A1")
-      == stops(1, `strings.csv, line 3: the owner needs a name, and not just "`)
+      == refusal(1, `strings.csv, line 3: the owner needs a name, and not just "`)
   })
 }
 
 test "order refuses a string that's unknown or ashore" with scenarios {
-  with_example(() => {
-    expect pots("order Z9") == stops(1, `"Z9" isn't in the file of strings`)
-    expect pots("order d2") == stops(1, `the log says that "D2" isn't in the water`)
+  with_files(example, () => {
+    expect pots("order Z9") == refusal(1, `"Z9" isn't in the file of strings`)
+    expect pots("order d2") == refusal(1, `the log says that "D2" isn't in the water`)
   })
 }
 
-fn with_files(strings: Str, log: Str, scene: fn()) {
-  with_example(() => {
-    write_file("strings.csv", strings)
-    write_file("log.csv", log)
-    scene()
-  })
+const morning = Files {
+  strings: """
+    string,owner,phone,bends
+    A1,Ann,555-0101,0 0; 400 0
+    A2,Ann,555-0101,0 1000; 400 1000
+    A3,Ann,555-0101,0 200; 400 200
+    A4,Ann,555-0101,0 2000; 400 2000
+    A6,Ann,555-0101,0 3000; 400 3000
+    B1,Bo,555-0102,100 -100; 100 300
+    C1,Cara,555-0103,50 100; 150 100
+    D1,Dev,555-0104,300 -100; 300 1100
+    """,
+  log: """
+    time,string,event
+    2027-01-02 06:00,D1,set
+    2027-01-02 07:00,A4,set
+    2027-01-03 06:00,A1,set
+    2027-01-03 06:30,A2,set
+    2027-01-03 07:00,A3,set
+    2027-01-04 05:45,B1,set
+    2027-01-05 06:40,C1,set
+    2027-01-05 09:00,A4,haul
+    """,
 }
-
-const morning_strings = """
-  string,owner,phone,bends
-  A1,Ann,555-0101,0 0; 400 0
-  A2,Ann,555-0101,0 1000; 400 1000
-  A3,Ann,555-0101,0 200; 400 200
-  A4,Ann,555-0101,0 2000; 400 2000
-  A6,Ann,555-0101,0 3000; 400 3000
-  B1,Bo,555-0102,100 -100; 100 300
-  C1,Cara,555-0103,50 100; 150 100
-  D1,Dev,555-0104,300 -100; 300 1100
-  """
-
-const morning_log = """
-  time,string,event
-  2027-01-02 06:00,D1,set
-  2027-01-02 07:00,A4,set
-  2027-01-03 06:00,A1,set
-  2027-01-03 06:30,A2,set
-  2027-01-03 07:00,A3,set
-  2027-01-04 05:45,B1,set
-  2027-01-05 06:40,C1,set
-  2027-01-05 09:00,A4,haul
-  """
 
 test "a trip hauls all of an owner's strings, and names those ashore" with scenarios {
-  with_files(morning_strings, morning_log, () => {
+  with_files(morning, () => {
     expect pots("trip ann") == prints("""
       Trip for Ann: 3 requested, 2 in the way, 0 maybe.
       Most out of the water at once: 2.
@@ -408,7 +367,7 @@ test "a trip hauls all of an owner's strings, and names those ashore" with scena
 }
 
 test "a trip takes anybody's named strings, in order and once each" with scenarios {
-  with_files(morning_strings, morning_log, () => {
+  with_files(morning, () => {
     expect pots("trip Ann a2 B1 A2") == prints("""
       Trip for Ann: 2 requested, 1 in the way, 0 maybe.
       Most out of the water at once: 2.
@@ -426,18 +385,17 @@ test "a trip takes anybody's named strings, in order and once each" with scenari
 }
 
 test "a trip is refused for an unknown owner, or a string that isn't in the water" with scenarios {
-  with_files(morning_strings, morning_log, () => {
-    expect pots("trip Ann A1 A4") == stops(1, `the log says that "A4" isn't in the water`)
-    expect pots("trip Ann Z9 A1") == stops(1, `"Z9" isn't in the file of strings`)
-    expect pots(each("trip An", "trip An A1")) == stops(1, `no owner has the name or phone "An"`)
+  with_files(morning, () => {
+    expect pots("trip Ann A1 A4") == refusal(1, `the log says that "A4" isn't in the water`)
+    expect pots("trip Ann Z9 A1") == refusal(1, `"Z9" isn't in the file of strings`)
+    expect pots(each("trip An", "trip An A1")) == refusal(1, `no owner has the name or phone "An"`)
     expect pots("trip").exit_code == 2
   })
 }
 
 test "an owner with nothing in the water has to name a string" with scenarios {
-  with_files(morning_strings, morning_log, () => {
-    write_file("log.csv", "time,string,event\n2027-01-03 06:00,A1,set")
-    expect pots("trip bo") == stops(1, "the log says that Bo has no strings in the water")
+  with_files(morning.logging(["2027-01-03 06:00,A1,set"]), () => {
+    expect pots("trip bo") == refusal(1, "the log says that Bo has no strings in the water")
     expect pots("trip bo A1").stdout.ends_with("""
 
       Ann   555-0101  A1
@@ -451,26 +409,27 @@ test "an owner with nothing in the water has to name a string" with scenarios {
   })
 }
 
-const reset_strings = """
-  string,owner,phone,bends
-  A1,Ann,555-0101,0 0; 400 0
-  A2,Ann,555-0101,200 -100; 200 300
-  A3,Ann,555-0101,0 200; 400 200
-  B1,Bo,555-0102,0 301; 400 301
-  """
-
-const reset_log = """
-  time,string,event
-  2027-01-03 06:00,A1,set
-  2027-01-03 06:30,A2,set
-  2027-01-03 07:00,A3,set
-  2027-01-04 06:00,A2,haul
-  2027-01-04 06:20,A2,set
-  2027-01-05 06:00,B1,set
-  """
+const reset = Files {
+  strings: """
+    string,owner,phone,bends
+    A1,Ann,555-0101,0 0; 400 0
+    A2,Ann,555-0101,200 -100; 200 300
+    A3,Ann,555-0101,0 200; 400 200
+    B1,Bo,555-0102,0 301; 400 301
+    """,
+  log: """
+    time,string,event
+    2027-01-03 06:00,A1,set
+    2027-01-03 06:30,A2,set
+    2027-01-03 07:00,A3,set
+    2027-01-04 06:00,A2,haul
+    2027-01-04 06:20,A2,set
+    2027-01-05 06:00,B1,set
+    """,
+}
 
 test "a boat's own string waits for those under it" with scenarios {
-  with_files(reset_strings, reset_log, () => {
+  with_files(reset, () => {
     expect pots("trip Ann") == prints("""
       Trip for Ann: 3 requested, 0 in the way, 0 maybe.
       Most out of the water at once: 2.
@@ -489,28 +448,29 @@ test "a boat's own string waits for those under it" with scenarios {
   })
 }
 
-const tied_strings = """
-  string,owner,phone,bends
-  A1,Ann,555-0101,0 0; 400 0
-  B1,Bo,555-0102,200 -100; 200 300
-  C1,Cara,555-0103,100 100; 300 100
-  D1,Dev,555-0104,50 -50; 50 50
-  A2,Ann,555-0101,0 1000; 400 1000
-  A3,Ann,555-0101,0 250; 400 250
-  """
-
-const tied_log = """
-  time,string,event
-  2027-01-04 06:30:20,A1,set
-  2027-01-04 06:30,B1,set
-  2027-01-05 07:00,C1,set
-  2027-01-05 07:00,D1,set
-  2027-01-05 07:00,A2,set
-  2027-01-03 08:00,A3,set
-  """
+const tied = Files {
+  strings: """
+    string,owner,phone,bends
+    A1,Ann,555-0101,0 0; 400 0
+    B1,Bo,555-0102,200 -100; 200 300
+    C1,Cara,555-0103,100 100; 300 100
+    D1,Dev,555-0104,50 -50; 50 50
+    A2,Ann,555-0101,0 1000; 400 1000
+    A3,Ann,555-0101,0 250; 400 250
+    """,
+  log: """
+    time,string,event
+    2027-01-04 06:30:20,A1,set
+    2027-01-04 06:30,B1,set
+    2027-01-05 07:00,C1,set
+    2027-01-05 07:00,D1,set
+    2027-01-05 07:00,A2,set
+    2027-01-03 08:00,A3,set
+    """,
+}
 
 test "tied strings share a step, and go back after it" with scenarios {
-  with_files(tied_strings, tied_log, () => {
+  with_files(tied, () => {
     expect pots("trip Ann A1 A2") == prints("""
       Trip for Ann: 2 requested, 1 in the way, 2 maybe.
       Most out of the water at once: 4.
@@ -536,7 +496,7 @@ test "tied strings share a step, and go back after it" with scenarios {
 }
 
 test "a string isn't maybe if another requested string needs it" with scenarios {
-  with_files(tied_strings, tied_log, () => {
+  with_files(tied, () => {
     expect pots("trip Ann A1 A3") == prints("""
       Trip for Ann: 2 requested, 3 in the way, 0 maybe.
       Most out of the water at once: 4.
@@ -561,21 +521,23 @@ test "a string isn't maybe if another requested string needs it" with scenarios 
   })
 }
 
-const namesake_strings = """
-  string,owner,phone,bends
-  A1,Ann,555-0101,0 0; 400 0
-  N1,Ann,555-0199,200 -100; 200 100
-  """
-
-const namesake_log = """
-  time,string,event
-  2027-01-03 06:00,A1,set
-  2027-01-04 06:00,N1,set
-  """
+const namesake = Files {
+  strings: """
+    string,owner,phone,bends
+    A1,Ann,555-0101,0 0; 400 0
+    N1,Ann,555-0199,200 -100; 200 100
+    """,
+  log: """
+    time,string,event
+    2027-01-03 06:00,A1,set
+    2027-01-04 06:00,N1,set
+    """,
+}
 
 test "namesakes are told apart by phone" with scenarios {
-  with_files(namesake_strings, namesake_log, () => {
-    expect pots("trip Ann") == stops(1, `"Ann" fits several owners: Ann (555-0101), Ann (555-0199)`)
+  with_files(namesake, () => {
+    expect pots("trip Ann")
+      == refusal(1, `"Ann" fits several owners: Ann (555-0101), Ann (555-0199)`)
     expect pots("trip 555-0101") == prints("""
       Trip for Ann: 1 requested, 1 in the way, 0 maybe.
       Most out of the water at once: 2.
@@ -592,13 +554,14 @@ test "namesakes are told apart by phone" with scenarios {
 
 test "an owner whose name and phone both fit others has no trip until the file is changed"
     with scenarios {
-  strings = namesake_strings.replace("N1,Ann,555-0199", "N1,ann,555-0101")
-  with_files(strings, namesake_log, () => {
-    typed = each("Ann", "ann", "555-0101")
+  strings = namesake.strings.replace("N1,Ann,555-0199", "N1,ann,555-0101")
+  typed = each("Ann", "ann", "555-0101")
+  with_files(Files { ..namesake, strings }, () => {
     expect pots("trip {typed}")
-      == stops(1, "\"{typed}\" fits several owners: Ann (555-0101), ann (555-0101)")
+      == refusal(1, "\"{typed}\" fits several owners: Ann (555-0101), ann (555-0101)")
+  })
 
-    write_file("strings.csv", strings.replace("N1,ann", "N1,Ann Lee"))
+  with_files(Files { ..namesake, strings: strings.replace("N1,ann", "N1,Ann Lee") }, () => {
     expect pots("trip Ann").stdout.starts_with("Trip for Ann: 1 requested, 1 in the way")
   })
 }
@@ -606,9 +569,9 @@ test "an owner whose name and phone both fit others has no trip until the file i
 test "a refusal gives every owner who fits, however many there are" with scenarios {
   names = List<Text>.filled_by(2000, i => "Owner {i}")
   rows = names.map(name => "{name},{name},555,0 0;1 1\n")
-  with_files("string,owner,phone,bends\n{rows.join("")}", "time,string,event", () => {
+  with_files(Files { strings: "string,owner,phone,bends\n{rows.join("")}" }.logging([]), () => {
     expect pots("trip 555")
-      == stops(1, "\"555\" fits several owners: {names.join(" (555), ")} (555)")
+      == refusal(1, "\"555\" fits several owners: {names.join(" (555), ")} (555)")
   })
 }
 
@@ -616,7 +579,7 @@ test "no line of a trip or its refusals passes on a color code" with scenarios {
   red = "\u{1b}[31m"
   strings =
     "string,owner,phone,bends\nA,{red}A,1,0 0;1 1\n{red}B,{red}A,1,0 0;1 1\nC,{red}A,2,0 0;1 1"
-  with_files(strings, "time,string,event\n2027-01-03 07:00,A,set", () => {
+  with_files(Files { strings }.logging(["2027-01-03 07:00,A,set"]), () => {
     outcome = pots(each("trip 1", "trip 2", "trip '{red}A'"))
     output = outcome.stdout + outcome.stderr
     expect output.contains("[31mA") and not output.contains("\u{1b}")
@@ -625,40 +588,41 @@ test "no line of a trip or its refusals passes on a color code" with scenarios {
 
 test "a line break in a name can't add a line to a trip" with scenarios {
   strings = "string,owner,phone,bends\nA,\"A\nnn\",1,0 0;1 1\n\"B\n2\",\"A\nnn\",1,0 0;1 1"
-  with_files(strings, "time,string,event\n2027-01-03 07:00,A,set", () => {
+  with_files(Files { strings }.logging(["2027-01-03 07:00,A,set"]), () => {
     expect pots("trip 1").stdout.cut_text("\n\n").0.lines().size == 3
   })
 }
 
-const soak_strings = """
-  string,owner,phone,bends
-  A1,Ann,555-0101,0 0; 400 0
-  A2,Ann,555-0101,0 1000; 400 1000
-  A3,Ann,555-0101,0 200; 400 200
-  A4,Ann,555-0101,0 2000; 400 2000
-  A5,Ann,555-0101,0 3000; 400 3000
-  B1,Bo,555-0102,100 -100; 100 300
-  C1,Cara,555-0103,50 100; 150 100
-  D1,Dev,555-0104,300 900; 300 1100
-  D2,Dev,555-0104,900 0; 900 400
-  """
-
-const soak_log = """
-  time,string,event
-  2027-01-02 07:00,A4,set
-  2027-01-03 06:00,A1,set
-  2027-01-03 06:30,A2,set
-  2027-01-03 07:00,A3,set
-  2027-01-04 05:45,B1,set
-  2027-01-04 08:00,D1,set
-  2027-01-04 08:30,D2,set
-  2027-01-05 06:40,C1,set
-  2027-01-05 09:00,A4,haul
-  2027-01-06 07:00,A5,set
-  """
+const soak = Files {
+  strings: """
+    string,owner,phone,bends
+    A1,Ann,555-0101,0 0; 400 0
+    A2,Ann,555-0101,0 1000; 400 1000
+    A3,Ann,555-0101,0 200; 400 200
+    A4,Ann,555-0101,0 2000; 400 2000
+    A5,Ann,555-0101,0 3000; 400 3000
+    B1,Bo,555-0102,100 -100; 100 300
+    C1,Cara,555-0103,50 100; 150 100
+    D1,Dev,555-0104,300 900; 300 1100
+    D2,Dev,555-0104,900 0; 900 400
+    """,
+  log: """
+    time,string,event
+    2027-01-02 07:00,A4,set
+    2027-01-03 06:00,A1,set
+    2027-01-03 06:30,A2,set
+    2027-01-03 07:00,A3,set
+    2027-01-04 05:45,B1,set
+    2027-01-04 08:00,D1,set
+    2027-01-04 08:30,D2,set
+    2027-01-05 06:40,C1,set
+    2027-01-05 09:00,A4,haul
+    2027-01-06 07:00,A5,set
+    """,
+}
 
 test "a left string has no row and is in no count, and Ashore is still shown" with scenarios {
-  with_files(soak_strings, soak_log, () => {
+  with_files(soak, () => {
     expect pots("trip Ann --leave A5") == prints("""
       Trip for Ann: 3 requested, 3 in the way, 0 maybe.
       Most out of the water at once: 2.
@@ -683,7 +647,7 @@ test "a left string has no row and is in no count, and Ashore is still shown" wi
 
 test "a neighbor's string goes with the left one under it, and a repeat counts once"
     with scenarios {
-  with_files(soak_strings, soak_log, () => {
+  with_files(soak, () => {
     expect pots("trip Ann --leave a5 --leave A2 --leave A5") == prints("""
       Trip for Ann: 2 requested, 2 in the way, 0 maybe.
       Most out of the water at once: 2.
@@ -705,7 +669,7 @@ test "a neighbor's string goes with the left one under it, and a repeat counts o
 
 test "a neighbor's string stays if it's still in the way, and piles follow what remains"
     with scenarios {
-  with_files(soak_strings, soak_log, () => {
+  with_files(soak, () => {
     expect pots("trip Ann --leave A1") == prints("""
       Trip for Ann: 3 requested, 3 in the way, 0 maybe.
       Most out of the water at once: 2.
@@ -729,7 +693,7 @@ test "a neighbor's string stays if it's still in the way, and piles follow what 
 }
 
 test "a named string can be left" with scenarios {
-  with_files(soak_strings, soak_log, () => {
+  with_files(soak, () => {
     expect pots("trip Ann A2 D2 A1 --leave A2") == prints("""
       Trip for Ann: 2 requested, 2 in the way, 0 maybe.
       Most out of the water at once: 2.
@@ -750,7 +714,7 @@ test "a named string can be left" with scenarios {
 }
 
 test "left strings are given in the file's order" with scenarios {
-  with_files(soak_strings, soak_log, () => {
+  with_files(soak, () => {
     expect pots("trip 555-0101 --leave A3 --leave A2 --leave A1") == prints("""
       Trip for Ann: 1 requested, 0 in the way, 0 maybe.
       Most out of the water at once: 1.
@@ -766,79 +730,83 @@ test "left strings are given in the file's order" with scenarios {
 }
 
 test "only a string that would be requested can be left, and one has to remain" with scenarios {
-  with_files(soak_strings, soak_log, () => {
-    expect pots("trip Ann --leave A4") == stops(1, `the log says that "A4" isn't in the water`)
-    expect pots("trip Ann --leave Z9") == stops(1, `"Z9" isn't in the file of strings`)
+  with_files(soak, () => {
+    expect pots("trip Ann --leave A4") == refusal(1, `the log says that "A4" isn't in the water`)
+    expect pots("trip Ann --leave Z9") == refusal(1, `"Z9" isn't in the file of strings`)
     expect pots(each("trip Ann --leave D2", "trip Ann --leave A5 --leave d2 --leave Z9"))
-      == stops(1, `"D2" can't be left, as this trip doesn't request it`)
+      == refusal(1, `"D2" can't be left, as this trip doesn't request it`)
     expect pots("trip Ann --leave B1")
-      == stops(1, `"B1" can't be left, as this trip doesn't request it`)
+      == refusal(1, `"B1" can't be left, as this trip doesn't request it`)
     expect pots("trip Ann A1 --leave A2")
-      == stops(1, `"A2" can't be left, as this trip doesn't request it`)
+      == refusal(1, `"A2" can't be left, as this trip doesn't request it`)
     expect pots(each("trip Dev --leave D1 --leave D2", "trip Ann A1 a1 --leave A1"))
-      == stops(1, "every string is left to soak, so nothing remains to request")
+      == refusal(1, "every string is left to soak, so nothing remains to request")
     expect pots(each("trip Ann --leave", "order A1 --leave A2")).exit_code == 2
   })
 }
 
 test "a string can't be left on a requested one, unless that's left too" with scenarios {
-  with_files(reset_strings, reset_log, () => {
+  with_files(reset, () => {
     expect pots("trip Ann --leave A2")
-      == stops(1, `"A2" can't be left, as it must come up before A1, A3`)
+      == refusal(1, `"A2" can't be left, as it must come up before A1, A3`)
     expect pots("trip Ann --leave A2 --leave A1")
-      == stops(1, `"A2" can't be left, as it must come up before A3`)
+      == refusal(1, `"A2" can't be left, as it must come up before A3`)
     expect pots("trip Ann A1 A2 A3 B1 --leave A2 --leave A1 --leave A3").stdout
       .starts_with("Trip for Ann: 1 requested, 0 in the way, 0 maybe.")
   })
 }
 
 test "a string can't be left on a neighbor's that has to come up" with scenarios {
-  with_files(soak_strings.replace("C1,Cara,555-0103", "C1,Ann,555-0101"), soak_log, () => {
-    expect pots("trip Ann --leave C1")
-      == stops(1, `"C1" can't be left, as it must come up before A1, A3`)
-  })
+  with_files(
+    Files { ..soak, strings: soak.strings.replace("C1,Cara,555-0103", "C1,Ann,555-0101") },
+    () => {
+      expect pots("trip Ann --leave C1")
+        == refusal(1, `"C1" can't be left, as it must come up before A1, A3`)
+    },
+  )
 }
 
 test "a string can't be left if a tie may put it in the way" with scenarios {
-  with_files(tied_strings, tied_log, () => {
+  with_files(tied, () => {
     uncertain = "may have to come up before A1 (a tie makes that UNCERTAIN)"
     left = each("B1", "C1")
     expect pots("trip Ann A1 {left} --leave {left}")
-      == stops(1, "\"{left}\" can't be left, as it {uncertain}")
+      == refusal(1, "\"{left}\" can't be left, as it {uncertain}")
     expect pots("trip Ann A1 A2 A3 {left} --leave {left}")
-      == stops(1, "\"{left}\" can't be left, as it must come up before A3, and {uncertain}")
+      == refusal(1, "\"{left}\" can't be left, as it must come up before A3, and {uncertain}")
   })
 }
 
 test "a left string's name can't send a color code or add a line" with scenarios {
   name = "\u{1b}[31mB\n2"
   strings = "string,owner,phone,bends\nA,Ann,1,0 0;1 1\n\"{name}\",Ann,1,0 1;1 0"
-  log = "time,string,event\n2027-01-03 07:00,\"{name}\",set\n"
-  with_files(strings, "{log}2027-01-04 07:00,A,set", () => {
-    summary = pots("trip Ann --leave '{name}'").stdout.cut_text("\n\n").0
-    write_file("log.csv", "{log}2027-01-02 07:00,A,set")
-    refusal = pots("trip Ann --leave '{name}'").stderr
-    expect summary.lines().size == 3 and refusal.lines().size == 1
-    for output in [summary, refusal] {
+  set = "2027-01-03 07:00,\"{name}\",set"
+  for (other, line_count) in [("2027-01-04 07:00,A,set", 3), ("2027-01-02 07:00,A,set", 1)] {
+    with_files(Files { strings }.logging([set, other]), () => {
+      outcome = pots("trip Ann --leave '{name}'")
+      output = if line_count == 3 { outcome.stdout.cut_text("\n\n").0 } else { outcome.stderr }
+      expect output.lines().size == line_count
       expect output.contains("[31mB") and not output.contains("\u{1b}")
-    }
-  })
+    })
+  }
 }
 
-const pair_strings = """
-  string,owner,phone,bends
-  A1,Ann,555-0101,0 0; 100 0
-  B1,Bo,555-0102,50 -50; 50 50
-  """
-
-const pair_log = """
-  time,string,event
-  2027-01-03 07:00,A1,set
-  2027-01-04 07:00,B1,set
-  """
+const pair = Files {
+  strings: """
+    string,owner,phone,bends
+    A1,Ann,555-0101,0 0; 100 0
+    B1,Bo,555-0102,50 -50; 50 50
+    """,
+  log: """
+    time,string,event
+    2027-01-03 07:00,A1,set
+    2027-01-04 07:00,B1,set
+    """,
+}
 
 test "a haul from under another string gets a warning" with scenarios {
-  with_files(pair_strings, "{pair_log}\n2027-01-05 07:00,A1,haul\n2027-01-05 07:30,A1,set", () => {
+  log = "{pair.log}\n2027-01-05 07:00,A1,haul\n2027-01-05 07:30,A1,set"
+  with_files(Files { ..pair, log }, () => {
     expect pots("order A1") == prints("""
       Nothing lies on A1 (Ann).
 
@@ -857,7 +825,7 @@ test "a haul from under another string gets a warning" with scenarios {
 // B1 has been set since, C1 is tied with the haul, D1 with the set, and E1 is before a bare reset.
 test "only a last set that's strictly between a set and its haul gets a warning" with scenarios {
   strings = """
-    {pair_strings}
+    {pair.strings}
     C1,Cara,555-0103,20 -50; 20 50
     D1,Dev,555-0104,70 -50; 70 50
     E1,Eli,555-0105,90 -50; 90 50
@@ -874,7 +842,7 @@ test "only a last set that's strictly between a set and its haul gets a warning"
     2027-01-05 07:30,A1,set
     2027-01-05 08:00,B1,set
     """
-  with_files(strings, log, () => {
+  with_files(Files { strings, log }, () => {
     expect pots("order A1") == prints("""
       1 string must come up before A1 (Ann).
 
@@ -898,7 +866,7 @@ test "a crossing string that was never logged gets a warning" with scenarios {
     D1,Dev,555-0104,70 -50; 70 50
     """
   log = "time,string,event\n2027-01-02 07:00,D1,haul\n2027-01-03 07:00,A1,set"
-  with_files(strings, log, () => {
+  with_files(Files { strings, log }, () => {
     expect pots("order A1") == prints("""
       Nothing lies on A1 (Ann).
 
@@ -935,7 +903,7 @@ test "a trip's warnings follow its table and then the file, and skip a left stri
     2027-01-05 07:30,A1,set
     2027-01-06 07:00,B1,set
     """
-  with_files(strings, log, () => {
+  with_files(Files { strings, log }, () => {
     expect pots("trip Ann --leave A2") == prints("""
       Trip for Ann: 1 requested, 1 in the way, 0 maybe.
       Most out of the water at once: 2.
@@ -960,34 +928,36 @@ test "a trip's warnings follow its table and then the file, and skip a left stri
 
 test "a warning can't send a color code or add a line" with scenarios {
   cell = "\"\u{1b}[31mB\n2\""
-  with_files("{pair_strings}\n{cell},\u{1b}[31mB,\u{1b}[31mB,0 0;1 1", pair_log, () => {
+  strings = "{pair.strings}\n{cell},\u{1b}[31mB,\u{1b}[31mB,0 0;1 1"
+  with_files(Files { ..pair, strings }, () => {
     warning = pots("order A1").stdout.cut_text("CHECK THE LOG").1 else panic("there's a warning")
     expect warning.count("[31mB") == 3 and not warning.contains("\u{1b}")
     expect warning.lines().size == 3
   })
 }
 
-const three_strings = """
-  string,owner,phone,bends
-  A1,Ann,555-0101,0 0; 100 0
-  A2,Ann,555-0101,0 500; 100 500
-  A3,Ann,555-0101,0 900; 100 900
-  """
-
-const three_log = """
-  time,string,event
-  2027-01-03 07:00,A1,set
-  2027-01-03 08:00,A2,set
-  2027-01-03 09:00,A3,set
-  """
+const three = Files {
+  strings: """
+    string,owner,phone,bends
+    A1,Ann,555-0101,0 0; 100 0
+    A2,Ann,555-0101,0 500; 100 500
+    A3,Ann,555-0101,0 900; 100 900
+    """,
+  log: """
+    time,string,event
+    2027-01-03 07:00,A1,set
+    2027-01-03 08:00,A2,set
+    2027-01-03 09:00,A3,set
+    """,
+}
 
 fn typed_too_late(name: Str) -> CommandResult {
   rule = "each string to leave needs its own --leave, and strings to haul go before it"
-  stops(2, "\"{name}\" comes after --leave: {rule} (see --help)")
+  refusal(2, "\"{name}\" comes after --leave: {rule} (see --help)")
 }
 
 test "a second name after one --leave is refused" with scenarios {
-  with_files(three_strings, three_log, () => {
+  with_files(three, () => {
     expect pots(
       each("trip Ann A1 A2 A3 --leave A2 A3", "trip Ann --leave A2 A3", "trip Ann --leave A2 A3 A1")
     ) == typed_too_late("A3")
@@ -1005,8 +975,7 @@ test "in any order of arguments, a string that may have been meant for --leave i
 ) with scenarios {
   var rng = random.new(seed)
   with_files(
-    three_strings,
-    three_log,
+    three,
     () => for _ in 0..5 {
       requests = named.map(number => "a{number}")
       var pieces: List<Text> = ["Ann"]
@@ -1030,17 +999,20 @@ test "in any order of arguments, a string that may have been meant for --leave i
   )
 }
 
-const misspelled_strings = """
-  string,owner,phone,bends
-  A1,Ann,555-0101,0 0; 100 0
-  A2,Anne,555-0101,0 500; 100 500
-  A3,Ann,555-0101,0 900; 100 900
-  A4,Annie,555-0101,0 1300; 100 1300
-  A5,Ann,555-0101,0 1700; 100 1700
-  """
+const misspelled = Files {
+  ..three,
+  strings: """
+    string,owner,phone,bends
+    A1,Ann,555-0101,0 0; 100 0
+    A2,Anne,555-0101,0 500; 100 500
+    A3,Ann,555-0101,0 900; 100 900
+    A4,Annie,555-0101,0 1300; 100 1300
+    A5,Ann,555-0101,0 1700; 100 1700
+    """,
+}
 
 test "a trip mentions other names with the owner's phone, unless strings are named" with scenarios {
-  with_files(misspelled_strings, three_log, () => {
+  with_files(misspelled, () => {
     expect pots("trip Ann --leave A3") == prints("""
       Trip for Ann: 1 requested, 0 in the way, 0 maybe.
       Most out of the water at once: 1.
@@ -1068,7 +1040,8 @@ test "a trip mentions other names with the owner's phone, unless strings are nam
 
 test "another name with the owner's phone can't send a color code or add a line" with scenarios {
   cell = "\"\u{1b}[31mB\n2\""
-  with_files("{three_strings}\n{cell},{cell},555-0101,0 5;1 5", three_log, () => {
+  strings = "{three.strings}\n{cell},{cell},555-0101,0 5;1 5"
+  with_files(Files { ..three, strings }, () => {
     summary = pots("trip Ann").stdout.cut_text("\n\n").0
     expect summary.count("[31mB") == 2 and not summary.contains("\u{1b}")
     expect summary.lines().size == 3
@@ -1076,15 +1049,15 @@ test "another name with the owner's phone can't send a color code or add a line"
 }
 
 test "a ditto mark isn't a phone" with scenarios {
-  with_files(pair_strings.replace("555-0102", `""""`), pair_log, () => {
+  with_files(Files { ..pair, strings: pair.strings.replace("555-0102", `""""`) }, () => {
     expect pots("order A1")
-      == stops(1, `strings.csv, line 3: the phone needs a letter or a digit, and not just "`)
+      == refusal(1, `strings.csv, line 3: the phone needs a letter or a digit, and not just "`)
   })
 }
 
 // Gully passes within two meters of A1, and over where D2 lay before it was hauled.
 test "check says which proposed lines cross nothing" with scenarios {
-  with_example(() => {
+  with_files(example, () => {
     expect pots("check proposals.csv") == prints("""
       5 proposed lines, with 4 clear of everything in the water.
 
@@ -1099,19 +1072,16 @@ test "check says which proposed lines cross nothing" with scenarios {
 }
 
 test "a long list of names is given in full" with scenarios {
-  with_example(() => {
-    // A1 and Top run east, under and over 100 of Bo's strings that run north.
-    var strings = "string,owner,phone,bends\nA1,Ann,1,0 0;200 0\nTop,Cy,3,0 2;200 2\n"
-    var log = "time,string,event\n2027-01-03 06:00,A1,set\n2027-01-03 08:00,Top,set\n"
-    names = List<Text>.filled_by(100, i => "B{i}")
-    for x, name in names {
-      strings += "{name},Bo,2,{x} -5;{x} 5\n"
-      log += "2027-01-03 07:00,{name},set\n"
-    }
+  // A1 and Top run east, under and over 100 of Bo's strings that run north.
+  var strings = "string,owner,phone,bends\nA1,Ann,1,0 0;200 0\nTop,Cy,3,0 2;200 2\n"
+  var log = "time,string,event\n2027-01-03 06:00,A1,set\n2027-01-03 08:00,Top,set\n"
+  names = List<Text>.filled_by(100, i => "B{i}")
+  for x, name in names {
+    strings += "{name},Bo,2,{x} -5;{x} 5\n"
+    log += "2027-01-03 07:00,{name},set\n"
+  }
 
-    write_file("strings.csv", strings)
-    write_file("log.csv", log)
-    write_file("proposals.csv", "line,bends\nN,0 1;200 1")
+  with_files(Files { strings, log, proposals: "line,bends\nN,0 1;200 1" }, () => {
     output = pots("order A1").stdout
     expect output.contains("  lies on {names.join(", ")}\n")
     expect output.ends_with("\nBo    2      {names.join(", ")}\n")
@@ -1120,65 +1090,59 @@ test "a long list of names is given in full" with scenarios {
 }
 
 test "check refuses two proposals with one name" with scenarios {
-  with_example(() => {
-    write_file("proposals.csv", "line,bends\nN,0 0;1 1\nn,2 2;3 3")
-    expect pots("check proposals.csv") == stops(1, `proposals.csv, line 3: "n" is listed twice`)
+  with_files(Files { ..example, proposals: "line,bends\nN,0 0;1 1\nn,2 2;3 3" }, () => {
+    expect pots("check proposals.csv") == refusal(1, `proposals.csv, line 3: "n" is listed twice`)
   })
 }
 
 test "a name can't send codes to the terminal" with scenarios {
-  with_example(() => {
-    write_file("strings.csv", "string,owner,phone,bends\nA1,\u{1b}[2JAnn,1,0 0;1 1")
-    write_file("log.csv", "time,string,event\n2027-01-03 07:00,A1,set")
+  strings = "string,owner,phone,bends\nA1,\u{1b}[2JAnn,1,0 0;1 1"
+  with_files(Files { strings }.logging(["2027-01-03 07:00,A1,set"]), () => {
     output = pots("order A1").stdout
     expect output.contains("Ann") and not output.contains("\u{1b}")
   })
 }
 
 test "no report or message passes on a color code" with scenarios {
-  with_example(() => {
-    red = "\u{1b}[31m"
-    write_file(
-      "strings.csv",
-      "string,owner,phone,bends\n{red}A,{red}B,{red}1,0 0;1 1\nC,D,2,0 1;1 0",
-    )
-    write_file("log.csv", "time,string,event\n2027-01-03 07:00,C,set\n2027-01-04 07:00,{red}A,set")
-    write_file("proposals.csv", "line,bends\n{red}N,0 0;1 0\nM,0 0;0 1")
-    command = each("crossings", "order C", "check proposals.csv")
-    printed = pots(command).stdout
-    write_file("log.csv", "time,string,event\n2027-01-03 07:00,{red}A9,set")
-    for output in [printed, pots(command).stderr] {
-      expect output.contains("[31mA") and not output.contains("\u{1b}")
-    }
+  red = "\u{1b}[31m"
+  files = Files {
+    strings: "string,owner,phone,bends\n{red}A,{red}B,{red}1,0 0;1 1\nC,D,2,0 1;1 0",
+    proposals: "line,bends\n{red}N,0 0;1 0\nM,0 0;0 1",
+  }
+
+  command = each("crossings", "order C", "check proposals.csv")
+  with_files(files.logging(["2027-01-03 07:00,C,set", "2027-01-04 07:00,{red}A,set"]), () => {
+    output = pots(command).stdout
+    expect output.contains("[31mA") and not output.contains("\u{1b}")
+  })
+
+  with_files(files.logging(["2027-01-03 07:00,{red}A9,set"]), () => {
+    output = pots(command).stderr
+    expect output.contains("[31mA") and not output.contains("\u{1b}")
   })
 }
 
 test "a mistyped year can't make a string look free" with scenarios {
-  with_example(() => {
-    // B1 lies on A1. The first slip takes B1 out of the water, and the second puts A1 on top of it.
-    slip = each("2072-01-02 07:00,B1,haul", "2072-01-02 07:00,A1,set")
-    write_file(
-      "log.csv",
-      "time,string,event\n{slip}\n2027-01-03 07:00,A1,set\n2027-01-04 07:00,B1,set",
-    )
-    expect pots("order A1") == stops(
+  // B1 lies on A1. The first slip takes B1 out of the water, and the second puts A1 on top of it.
+  slip = each("2072-01-02 07:00,B1,haul", "2072-01-02 07:00,A1,set")
+  with_files(example.logging([slip, "2027-01-03 07:00,A1,set", "2027-01-04 07:00,B1,set"]), () => {
+    expect pots("order A1") == refusal(
       1,
       `log.csv, line 2: "2072-01-02 07:00" is in the future (this computer's date is 2027-03-01)`,
     )
   })
 }
 
-// The simulated clock starts just after 2027-03-01 09:00.
 test "each command takes an entry up to a day ahead, and refuses a later one" with scenarios {
-  with_example(() => {
-    command = each("crossings", "order A1", "check proposals.csv")
-    log = "time,string,event\n2027-03-02 09:00,A1,set\n"
-    write_file("log.csv", log)
+  command = each("crossings", "order A1", "check proposals.csv")
+  entry = "2027-03-02 09:00,A1,set"
+  with_files(example.logging([entry]), () => {
     outcome = pots(command)
     expect outcome.exit_code == 0 and outcome.stderr == ""
+  })
 
-    write_file("log.csv", "{log}2027-03-02 09:01,B1,{each("set", "haul")}")
-    expect pots(command) == stops(
+  with_files(example.logging([entry, "2027-03-02 09:01,B1,{each("set", "haul")}"]), () => {
+    expect pots(command) == refusal(
       1,
       `log.csv, line 3: "2027-03-02 09:01" is in the future (this computer's date is 2027-03-01)`,
     )
@@ -1187,8 +1151,8 @@ test "each command takes an entry up to a day ahead, and refuses a later one" wi
 
 test "an entry is in the future by its own seconds, even if its minute has one time"
     with scenarios {
-  with_log(["2027-03-02 09:00,A1,set", "2027-03-02 09:00:50,B1,set"], () => {
-    expect pots("crossings") == stops(
+  with_files(ladder.logging(["2027-03-02 09:00,A1,set", "2027-03-02 09:00:50,B1,set"]), () => {
+    expect pots("crossings") == refusal(
       1,
       `log.csv, line 3: "2027-03-02 09:00:50" is in the future (this computer's date is 2027-03-01)`,
     )
@@ -1196,33 +1160,31 @@ test "an entry is in the future by its own seconds, even if its minute has one t
 }
 
 test "with no entries in the log, the water is empty" with scenarios {
-  with_example(() => {
-    write_file("log.csv", "time,string,event\n")
+  with_files(example.logging([]), () => {
     expect pots("crossings") == prints("0 strings in the water, with 0 crossing pairs.")
   })
 }
 
 test "a mistake or a missing file stops the run before anything is printed" with scenarios {
-  with_example(() => {
-    write_file("log.csv", "time,string,event\n2027-01-02 06:00,Z9,set\n")
-    expect pots("crossings") == stops(1, `log.csv, line 2: "Z9" isn't in the file of strings`)
-    expect run_command("-s strings.csv -l x crossings") == stops(2, `"x": no such file or folder`)
+  with_files(example.logging(["2027-01-02 06:00,Z9,set"]), () => {
+    expect pots("crossings") == refusal(1, `log.csv, line 2: "Z9" isn't in the file of strings`)
+    expect run_command("-s strings.csv -l x crossings") == refusal(2, `"x": no such file or folder`)
     expect run_command("crossings").exit_code == 2
   })
 }
 
 test "a second file of strings or a second log is refused, and neither is dropped" with scenarios {
-  with_example(() => {
+  with_files(example, () => {
     write_file("more_log.csv", "time,string,event\n2027-01-03 07:00,A1,set\n")
-    write_file("more_strings.csv", example_strings)
+    write_file("more_strings.csv", example.strings)
     (option, file) = each(("--log", "more_log.csv"), ("--strings", "more_strings.csv"))
     expect pots(each("{option} {file} order A1", "order A1 {option} {file}"))
-      == stops(2, "{option} was given twice (see --help)")
+      == refusal(2, "{option} was given twice (see --help)")
   })
 }
 
 test "a reader that goes away ends the tool with 141" with scenarios {
-  with_example(() => {
+  with_files(example, () => {
     process = start_command("-s strings.csv -l log.csv crossings")
     process.close_output()
     expect process.wait_for_exit(1m) == 141
@@ -1250,7 +1212,7 @@ test "crossings counts a touch and gives each place, but not a near miss or a st
     2027-01-04 09:00,D1,set
     2027-01-02 09:00,D2,haul
     """
-  with_files(strings, log, () => {
+  with_files(Files { strings, log }, () => {
     expect pots("crossings") == prints("""
       5 strings in the water, with 3 crossing pairs.
 
@@ -1275,17 +1237,14 @@ test "check goes by what's in the water, even for a proposal with a string's nam
     2027-01-03 08:00,B1,set
     2027-01-04 08:00,B1,haul
     """
-  with_files(strings, log, () => {
-    write_file(
-      "proposals.csv",
-      """
-        line,bends
-        A1,50 -50; 50 50
-        Inner,100 1; 100 300
-        Outer,0 300; 400 300
-        Far,900 0; 900 400
-        """,
-    )
+  proposals = """
+    line,bends
+    A1,50 -50; 50 50
+    Inner,100 1; 100 300
+    Outer,0 300; 400 300
+    Far,900 0; 900 400
+    """
+  with_files(Files { strings, log, proposals }, () => {
     expect pots("check proposals.csv") == prints("""
       4 proposed lines, with 3 clear of everything in the water.
 
@@ -1320,7 +1279,7 @@ test "untidy files are read, and a haul at the time of a reset still gets a warn
     set,C1,2027-01-06 07:00,
     haul,D1,2027-01-02 07:00,new gear
     """
-  with_files(strings, log, () => {
+  with_files(Files { strings, log }, () => {
     expect pots("order a1") == prints("""
       1 string must come up before A1 (Ann).
 
@@ -1357,7 +1316,7 @@ test "another name is mentioned even if it's in the table, but only with the pho
     2027-01-04 08:00,A3,set
     2027-01-04 09:00,A5,set
     """
-  with_files(strings, log, () => {
+  with_files(Files { strings, log }, () => {
     expect pots("trip Ann --leave=A3") == prints("""
       Trip for Ann: 1 requested, 1 in the way, 0 maybe.
       Most out of the water at once: 2.
@@ -1387,45 +1346,47 @@ test "a refused trip doesn't mention other names with the owner's phone" with sc
     2027-01-03 07:00,A1,haul
     2027-01-04 07:00,A2,set
     """
-  with_files(strings, log, () => {
-    expect pots("trip Ann") == stops(1, "the log says that Ann has no strings in the water")
+  with_files(Files { strings, log }, () => {
+    expect pots("trip Ann") == refusal(1, "the log says that Ann has no strings in the water")
   })
 }
 
-const held_strings = """
-  string,owner,phone,bends
-  D1,Dev,555-0104,900 0; 900 100
-  A1,Ann,555-0101,0 0; 400 0
-  A2,Ann,555-0101,200 -100; 200 300
-  A3,Ann,555-0101,0 200; 400 200
-  """
-
-const held_log = """
-  time,string,event
-  2027-01-02 07:00,D1,haul
-  2027-01-03 07:00,A1,set
-  2027-01-04 07:00,A2,set
-  2027-01-04 07:00,A3,set
-  """
+const held = Files {
+  strings: """
+    string,owner,phone,bends
+    D1,Dev,555-0104,900 0; 900 100
+    A1,Ann,555-0101,0 0; 400 0
+    A2,Ann,555-0101,200 -100; 200 300
+    A3,Ann,555-0101,0 200; 400 200
+    """,
+  log: """
+    time,string,event
+    2027-01-02 07:00,D1,haul
+    2027-01-03 07:00,A1,set
+    2027-01-04 07:00,A2,set
+    2027-01-04 07:00,A3,set
+    """,
+}
 
 test "a refusal tells what a left string holds down from what it may" with scenarios {
-  with_files(held_strings, held_log, () => {
+  with_files(held, () => {
     uncertain = "may have to come up before A3 (a tie makes that UNCERTAIN)"
     expect pots("trip Ann --leave A2")
-      == stops(1, "\"A2\" can't be left, as it must come up before A1, and {uncertain}")
+      == refusal(1, "\"A2\" can't be left, as it must come up before A1, and {uncertain}")
   })
 }
 
 test "a name after --leave is refused before any file is read" with scenarios {
-  with_files(held_strings, held_log, () => {
+  with_files(held, () => {
     expect run_command("-s strings.csv trip Ann --leave=A2 -l missing.csv A3")
       == typed_too_late("A3")
   })
 }
 
 test "a mistyped year is refused on the log's last line too" with scenarios {
-  with_files(pair_strings, "{pair_log}\n2072-01-02 07:00,B1,haul\n", () => {
-    expect pots("order A1") == stops(
+  log = "{pair.log}\n2072-01-02 07:00,B1,haul\n"
+  with_files(Files { ..pair, log }, () => {
+    expect pots("order A1") == refusal(
       1,
       `log.csv, line 4: "2072-01-02 07:00" is in the future (this computer's date is 2027-03-01)`,
     )
