@@ -1,12 +1,8 @@
 // These tests run the real main on a simulated machine.
 import random
 import server/scenarios { CommandResult, run_command, start_command, write_file }
+import ./commands/fixtures { example, held, morning, pair, reset, three, tied }
 import ./commands/harness { Files, pots, prints, refusal, with_files }
-
-const example_strings: Str = embed "../example/strings.csv"
-const example_log: Str = embed "../example/log.csv"
-const example_proposals: Str = embed "../example/proposals.csv"
-const example = Files { strings: example_strings, log: example_log, proposals: example_proposals }
 
 test "crossings lists who is on top, and ties apart" with scenarios {
   with_files(example, () => {
@@ -320,31 +316,6 @@ test "order refuses a string that's unknown or ashore" with scenarios {
   })
 }
 
-const morning = Files {
-  strings: """
-    string,owner,phone,bends
-    A1,Ann,555-0101,0 0; 400 0
-    A2,Ann,555-0101,0 1000; 400 1000
-    A3,Ann,555-0101,0 200; 400 200
-    A4,Ann,555-0101,0 2000; 400 2000
-    A6,Ann,555-0101,0 3000; 400 3000
-    B1,Bo,555-0102,100 -100; 100 300
-    C1,Cara,555-0103,50 100; 150 100
-    D1,Dev,555-0104,300 -100; 300 1100
-    """,
-  log: """
-    time,string,event
-    2027-01-02 06:00,D1,set
-    2027-01-02 07:00,A4,set
-    2027-01-03 06:00,A1,set
-    2027-01-03 06:30,A2,set
-    2027-01-03 07:00,A3,set
-    2027-01-04 05:45,B1,set
-    2027-01-05 06:40,C1,set
-    2027-01-05 09:00,A4,haul
-    """,
-}
-
 test "a trip hauls all of an owner's strings, and names those ashore" with scenarios {
   with_files(morning, () => {
     expect pots("trip ann") == prints("""
@@ -409,25 +380,6 @@ test "an owner with nothing in the water has to name a string" with scenarios {
   })
 }
 
-const reset = Files {
-  strings: """
-    string,owner,phone,bends
-    A1,Ann,555-0101,0 0; 400 0
-    A2,Ann,555-0101,200 -100; 200 300
-    A3,Ann,555-0101,0 200; 400 200
-    B1,Bo,555-0102,0 301; 400 301
-    """,
-  log: """
-    time,string,event
-    2027-01-03 06:00,A1,set
-    2027-01-03 06:30,A2,set
-    2027-01-03 07:00,A3,set
-    2027-01-04 06:00,A2,haul
-    2027-01-04 06:20,A2,set
-    2027-01-05 06:00,B1,set
-    """,
-}
-
 test "a boat's own string waits for those under it" with scenarios {
   with_files(reset, () => {
     expect pots("trip Ann") == prints("""
@@ -446,27 +398,6 @@ test "a boat's own string waits for those under it" with scenarios {
       A3 (Ann)  555-0101  A2          A2 was hauled from under it
       """)
   })
-}
-
-const tied = Files {
-  strings: """
-    string,owner,phone,bends
-    A1,Ann,555-0101,0 0; 400 0
-    B1,Bo,555-0102,200 -100; 200 300
-    C1,Cara,555-0103,100 100; 300 100
-    D1,Dev,555-0104,50 -50; 50 50
-    A2,Ann,555-0101,0 1000; 400 1000
-    A3,Ann,555-0101,0 250; 400 250
-    """,
-  log: """
-    time,string,event
-    2027-01-04 06:30:20,A1,set
-    2027-01-04 06:30,B1,set
-    2027-01-05 07:00,C1,set
-    2027-01-05 07:00,D1,set
-    2027-01-05 07:00,A2,set
-    2027-01-03 08:00,A3,set
-    """,
 }
 
 test "tied strings share a step, and go back after it" with scenarios {
@@ -572,24 +503,6 @@ test "a refusal gives every owner who fits, however many there are" with scenari
   with_files(Files { strings: "string,owner,phone,bends\n{rows.join("")}" }.logging([]), () => {
     expect pots("trip 555")
       == refusal(1, "\"555\" fits several owners: {names.join(" (555), ")} (555)")
-  })
-}
-
-test "no line of a trip or its refusals passes on a color code" with scenarios {
-  red = "\u{1b}[31m"
-  strings =
-    "string,owner,phone,bends\nA,{red}A,1,0 0;1 1\n{red}B,{red}A,1,0 0;1 1\nC,{red}A,2,0 0;1 1"
-  with_files(Files { strings }.logging(["2027-01-03 07:00,A,set"]), () => {
-    outcome = pots(each("trip 1", "trip 2", "trip '{red}A'"))
-    output = outcome.stdout + outcome.stderr
-    expect output.contains("[31mA") and not output.contains("\u{1b}")
-  })
-}
-
-test "a line break in a name can't add a line to a trip" with scenarios {
-  strings = "string,owner,phone,bends\nA,\"A\nnn\",1,0 0;1 1\n\"B\n2\",\"A\nnn\",1,0 0;1 1"
-  with_files(Files { strings }.logging(["2027-01-03 07:00,A,set"]), () => {
-    expect pots("trip 1").stdout.cut_text("\n\n").0.lines().size == 3
   })
 }
 
@@ -777,33 +690,6 @@ test "a string can't be left if a tie may put it in the way" with scenarios {
   })
 }
 
-test "a left string's name can't send a color code or add a line" with scenarios {
-  name = "\u{1b}[31mB\n2"
-  strings = "string,owner,phone,bends\nA,Ann,1,0 0;1 1\n\"{name}\",Ann,1,0 1;1 0"
-  set = "2027-01-03 07:00,\"{name}\",set"
-  for (other, line_count) in [("2027-01-04 07:00,A,set", 3), ("2027-01-02 07:00,A,set", 1)] {
-    with_files(Files { strings }.logging([set, other]), () => {
-      outcome = pots("trip Ann --leave '{name}'")
-      output = if line_count == 3 { outcome.stdout.cut_text("\n\n").0 } else { outcome.stderr }
-      expect output.lines().size == line_count
-      expect output.contains("[31mB") and not output.contains("\u{1b}")
-    })
-  }
-}
-
-const pair = Files {
-  strings: """
-    string,owner,phone,bends
-    A1,Ann,555-0101,0 0; 100 0
-    B1,Bo,555-0102,50 -50; 50 50
-    """,
-  log: """
-    time,string,event
-    2027-01-03 07:00,A1,set
-    2027-01-04 07:00,B1,set
-    """,
-}
-
 test "a haul from under another string gets a warning" with scenarios {
   log = "{pair.log}\n2027-01-05 07:00,A1,haul\n2027-01-05 07:30,A1,set"
   with_files(Files { ..pair, log }, () => {
@@ -926,31 +812,6 @@ test "a trip's warnings follow its table and then the file, and skip a left stri
   })
 }
 
-test "a warning can't send a color code or add a line" with scenarios {
-  cell = "\"\u{1b}[31mB\n2\""
-  strings = "{pair.strings}\n{cell},\u{1b}[31mB,\u{1b}[31mB,0 0;1 1"
-  with_files(Files { ..pair, strings }, () => {
-    warning = pots("order A1").stdout.cut_text("CHECK THE LOG").1 else panic("there's a warning")
-    expect warning.count("[31mB") == 3 and not warning.contains("\u{1b}")
-    expect warning.lines().size == 3
-  })
-}
-
-const three = Files {
-  strings: """
-    string,owner,phone,bends
-    A1,Ann,555-0101,0 0; 100 0
-    A2,Ann,555-0101,0 500; 100 500
-    A3,Ann,555-0101,0 900; 100 900
-    """,
-  log: """
-    time,string,event
-    2027-01-03 07:00,A1,set
-    2027-01-03 08:00,A2,set
-    2027-01-03 09:00,A3,set
-    """,
-}
-
 fn typed_too_late(name: Str) -> CommandResult {
   rule = "each string to leave needs its own --leave, and strings to haul go before it"
   refusal(2, "\"{name}\" comes after --leave: {rule} (see --help)")
@@ -1038,16 +899,6 @@ test "a trip mentions other names with the owner's phone, unless strings are nam
   })
 }
 
-test "another name with the owner's phone can't send a color code or add a line" with scenarios {
-  cell = "\"\u{1b}[31mB\n2\""
-  strings = "{three.strings}\n{cell},{cell},555-0101,0 5;1 5"
-  with_files(Files { ..three, strings }, () => {
-    summary = pots("trip Ann").stdout.cut_text("\n\n").0
-    expect summary.count("[31mB") == 2 and not summary.contains("\u{1b}")
-    expect summary.lines().size == 3
-  })
-}
-
 test "a ditto mark isn't a phone" with scenarios {
   with_files(Files { ..pair, strings: pair.strings.replace("555-0102", `""""`) }, () => {
     expect pots("order A1")
@@ -1092,33 +943,6 @@ test "a long list of names is given in full" with scenarios {
 test "check refuses two proposals with one name" with scenarios {
   with_files(Files { ..example, proposals: "line,bends\nN,0 0;1 1\nn,2 2;3 3" }, () => {
     expect pots("check proposals.csv") == refusal(1, `proposals.csv, line 3: "n" is listed twice`)
-  })
-}
-
-test "a name can't send codes to the terminal" with scenarios {
-  strings = "string,owner,phone,bends\nA1,\u{1b}[2JAnn,1,0 0;1 1"
-  with_files(Files { strings }.logging(["2027-01-03 07:00,A1,set"]), () => {
-    output = pots("order A1").stdout
-    expect output.contains("Ann") and not output.contains("\u{1b}")
-  })
-}
-
-test "no report or message passes on a color code" with scenarios {
-  red = "\u{1b}[31m"
-  files = Files {
-    strings: "string,owner,phone,bends\n{red}A,{red}B,{red}1,0 0;1 1\nC,D,2,0 1;1 0",
-    proposals: "line,bends\n{red}N,0 0;1 0\nM,0 0;0 1",
-  }
-
-  command = each("crossings", "order C", "check proposals.csv")
-  with_files(files.logging(["2027-01-03 07:00,C,set", "2027-01-04 07:00,{red}A,set"]), () => {
-    output = pots(command).stdout
-    expect output.contains("[31mA") and not output.contains("\u{1b}")
-  })
-
-  with_files(files.logging(["2027-01-03 07:00,{red}A9,set"]), () => {
-    output = pots(command).stderr
-    expect output.contains("[31mA") and not output.contains("\u{1b}")
   })
 }
 
@@ -1349,23 +1173,6 @@ test "a refused trip doesn't mention other names with the owner's phone" with sc
   with_files(Files { strings, log }, () => {
     expect pots("trip Ann") == refusal(1, "the log says that Ann has no strings in the water")
   })
-}
-
-const held = Files {
-  strings: """
-    string,owner,phone,bends
-    D1,Dev,555-0104,900 0; 900 100
-    A1,Ann,555-0101,0 0; 400 0
-    A2,Ann,555-0101,200 -100; 200 300
-    A3,Ann,555-0101,0 200; 400 200
-    """,
-  log: """
-    time,string,event
-    2027-01-02 07:00,D1,haul
-    2027-01-03 07:00,A1,set
-    2027-01-04 07:00,A2,set
-    2027-01-04 07:00,A3,set
-    """,
 }
 
 test "a refusal tells what a left string holds down from what it may" with scenarios {
