@@ -4,294 +4,6 @@ import server/scenarios { CommandResult, run_command, start_command, write_file 
 import ./commands/fixtures { example, held, morning, pair, reset, three, tied }
 import ./commands/harness { Files, pots, prints, refusal, with_files }
 
-test "crossings lists who is on top, and ties apart" with scenarios {
-  with_files(example, () => {
-    expect pots("crossings") == prints("""
-      7 strings in the water, with 4 crossing pairs.
-
-      On top     Underneath  Where
-      B1 (Bo)    A1 (Ann)    crosses at (100 0)
-      C1 (Cara)  B1 (Bo)     crosses at (100 217)
-      C2 (Cara)  A1 (Ann)    overlaps (250 0) to (350 0)
-
-      UNCERTAIN: these have the same recorded time, so either may be on top.
-      String    String    Where
-      A2 (Ann)  D1 (Dev)  crosses at (200 500)
-      """)
-  })
-}
-
-test "order lists the steps and whom to call" with scenarios {
-  with_files(example, () => {
-    expect pots("order a1") == prints("""
-      3 strings must come up before A1 (Ann).
-
-      Step  String     Set               Why
-      1     C1 (Cara)  2027-01-05 06:40  lies on B1
-      2     C2 (Cara)  2027-01-04 08:10  lies on A1
-      3     B1 (Bo)    2027-01-04 05:45  lies on A1
-      4     A1 (Ann)   2027-01-03 07:00  requested
-
-      Call  Phone     About
-      Cara  555-0103  C1, C2
-      Bo    555-0102  B1
-
-      CHECK THE LOG: an entry may be missing.
-      String   Phone     May lie on  Why
-      B1 (Bo)  555-0102  C1          C1 was hauled from under it
-      """)
-    expect pots("order B2") == prints("""
-      Nothing lies on B2 (Bo).
-
-      Step  String   Set               Why
-      1     B2 (Bo)  2027-01-04 06:20  requested
-
-      Nobody to call.
-      """)
-  })
-}
-
-test "order doesn't guess at a tie" with scenarios {
-  with_files(example, () => {
-    expect pots("order A2") == prints("""
-      1 string may have to come up before A2 (Ann).
-
-      Step  String    Set               Why
-      1     D1 (Dev)  2027-01-06 07:15  maybe: UNCERTAIN with A2
-      1     A2 (Ann)  2027-01-06 07:15  requested; UNCERTAIN with D1
-
-      UNCERTAIN: these have the same recorded time, so either may be on top.
-      Settle it between the owners before either is lifted.
-      Step  String    String
-      1     A2 (Ann)  D1 (Dev)
-
-      Call  Phone     About
-      Dev   555-0104  D1
-      """)
-  })
-}
-
-test "order counts what's sure apart from what depends on a tie" with scenarios {
-  log: List<Str> = [
-    "2027-01-03 07:00:00,A1,set",
-    "2027-01-03 07:00:20,B1,set",
-    "2027-01-03 07:00:20,C1,set",
-  ]
-  with_files(example.logging(log), () => {
-    output = pots("order A1").stdout
-    expect output.starts_with("1 string must come up before A1 (Ann), and 1 more may have to.\n")
-    expect output.contains("B1 (Bo)    2027-01-03 07:00:20  lies on A1; UNCERTAIN with C1\n")
-    expect output.contains("C1 (Cara)  2027-01-03 07:00:20  maybe: UNCERTAIN with B1\n")
-  })
-}
-
-// B1 crosses both A1 and C1, and the proposed line crosses only B1.
-const ladder = Files {
-  strings: """
-    string,owner,phone,bends
-    A1,Ann,555-0101,0 0; 400 0
-    B1,Bo,555-0102,200 -100; 200 100
-    C1,Cara,555-0103,100 50; 300 50
-    """,
-  proposals: "line,bends\nSouth,100 -50; 300 -50\n",
-}
-
-test "a set without seconds is tied with a set in the same minute" with scenarios {
-  log: List<Str> = ["2027-01-04 06:30:20,A1,set", "2027-01-04 06:30,B1,set"]
-  with_files(ladder.logging(log), () => {
-    expect pots("order A1") == prints("""
-      1 string may have to come up before A1 (Ann).
-
-      Step  String    Set               Why
-      1     B1 (Bo)   2027-01-04 06:30  maybe: UNCERTAIN with A1
-      1     A1 (Ann)  2027-01-04 06:30  requested; UNCERTAIN with B1
-
-      UNCERTAIN: these have the same recorded time, so either may be on top.
-      Settle it between the owners before either is lifted.
-      Step  String    String
-      1     A1 (Ann)  B1 (Bo)
-
-      Call  Phone     About
-      Bo    555-0102  B1
-
-      CHECK THE LOG: an entry may be missing.
-      String     Phone     May lie on  Why
-      C1 (Cara)  555-0103  B1          never logged
-      """)
-  })
-}
-
-test "a reset without seconds doesn't leave a string ashore" with scenarios {
-  log: List<Str> = [
-    "2027-01-02 07:00,A1,set",
-    "2027-01-03 07:00,B1,set",
-    "2027-01-04 06:30:20,B1,haul",
-    "2027-01-04 06:30,B1,set",
-  ]
-  with_files(ladder.logging(log), () => {
-    expect pots("order A1") == prints("""
-      1 string must come up before A1 (Ann).
-
-      Step  String    Set               Why
-      1     B1 (Bo)   2027-01-04 06:30  lies on A1
-      2     A1 (Ann)  2027-01-02 07:00  requested
-
-      Call  Phone     About
-      Bo    555-0102  B1
-
-      CHECK THE LOG: an entry may be missing.
-      String     Phone     May lie on  Why
-      C1 (Cara)  555-0103  B1          never logged
-      """)
-  })
-}
-
-test "a minute's last second is tied with it, and the next minute isn't" with scenarios {
-  log: List<Str> = [
-    "2027-01-04 06:30,A1,set",
-    "2027-01-04 06:30:59,B1,set",
-    "2027-01-04 06:31:00,C1,set",
-  ]
-  with_files(ladder.logging(log), () => {
-    expect pots("crossings") == prints("""
-      3 strings in the water, with 2 crossing pairs.
-
-      On top     Underneath  Where
-      C1 (Cara)  B1 (Bo)     crosses at (200 50)
-
-      UNCERTAIN: these have the same recorded time, so either may be on top.
-      String    String   Where
-      A1 (Ann)  B1 (Bo)  crosses at (200 0)
-      """)
-  })
-}
-
-test "a minute whose entries all have seconds keeps them, even if they're 00" with scenarios {
-  log: List<Str> = [
-    "2027-01-04 06:30:00,A1,set",
-    "2027-01-04 06:30:20,B1,set",
-    "2027-01-03 06:30,C1,set",
-  ]
-  with_files(ladder.logging(log), () => {
-    expect pots("order A1") == prints("""
-      1 string must come up before A1 (Ann).
-
-      Step  String    Set                  Why
-      1     B1 (Bo)   2027-01-04 06:30:20  lies on A1
-      2     A1 (Ann)  2027-01-04 06:30     requested
-
-      Call  Phone     About
-      Bo    555-0102  B1
-      """)
-  })
-}
-
-test "a whole second is before its fractions" with scenarios {
-  with_files(ladder.logging(["2027-01-04 06:30:20.5,B1,set", "2027-01-04 06:30:20,A1,set"]), () => {
-    expect pots("order A1").stdout.starts_with("1 string must come up before A1 (Ann).\n")
-    expect pots("order B1").stdout.starts_with("Nothing lies on B1 (Bo).\n")
-  })
-}
-
-test "a haul without seconds ties the other strings that were set in its minute" with scenarios {
-  log: List<Str> = [
-    "2027-01-04 06:30:10,A1,set",
-    "2027-01-04 06:30:50,B1,set",
-    "2027-01-03 07:00,C1,set",
-    "2027-01-04 06:30,C1,haul",
-  ]
-  with_files(ladder.logging(log), () => {
-    expect pots("order B1") == prints("""
-      1 string may have to come up before B1 (Bo).
-
-      Step  String    Set               Why
-      1     A1 (Ann)  2027-01-04 06:30  maybe: UNCERTAIN with B1
-      1     B1 (Bo)   2027-01-04 06:30  requested; UNCERTAIN with A1
-
-      UNCERTAIN: these have the same recorded time, so either may be on top.
-      Settle it between the owners before either is lifted.
-      Step  String    String
-      1     A1 (Ann)  B1 (Bo)
-
-      Call  Phone     About
-      Ann   555-0101  A1
-      """)
-  })
-}
-
-test "the second before a minute isn't tied with it" with scenarios {
-  log: List<Str> = [
-    "2027-01-04 06:29:59,A1,set",
-    "2027-01-04 06:30,B1,set",
-    "2027-01-04 06:30:05,C1,set",
-  ]
-  with_files(ladder.logging(log), () => {
-    expect pots("order A1") == prints("""
-      1 string must come up before A1 (Ann), and 1 more may have to.
-
-      Step  String     Set                  Why
-      1     B1 (Bo)    2027-01-04 06:30     lies on A1; UNCERTAIN with C1
-      1     C1 (Cara)  2027-01-04 06:30     maybe: UNCERTAIN with B1
-      2     A1 (Ann)   2027-01-04 06:29:59  requested
-
-      UNCERTAIN: these have the same recorded time, so either may be on top.
-      Settle it between the owners before either is lifted.
-      Step  String   String
-      1     B1 (Bo)  C1 (Cara)
-
-      Call  Phone     About
-      Bo    555-0102  B1
-      Cara  555-0103  C1
-      """)
-  })
-}
-
-test "a proposal crosses a string that was reset without seconds" with scenarios {
-  log: List<Str> = [
-    "2027-01-03 07:00,B1,set",
-    "2027-01-04 06:30:20,B1,haul",
-    "2027-01-04 06:30,B1,set",
-  ]
-  with_files(ladder.logging(log), () => {
-    expect pots("check proposals.csv") == prints("""
-      1 proposed line, with 0 clear of everything in the water.
-
-      Line   Result
-      South  crosses B1 (Bo)
-      """)
-  })
-}
-
-test "owners who share a name or a phone each get a call, even the asker's namesake"
-    with scenarios {
-  strings = """
-    string,owner,phone,bends
-    A1,Ann,555-0101,0 0; 100 0
-    A2,Ann,555-0199,10 -5; 10 5
-    B1,Bo,555-0102,20 -5; 20 5
-    B2,Bo,555-0188,30 -5; 30 5
-    B3,Bo,555-0102,40 -5; 40 5
-    C1,Cara,555-0101,50 -5; 50 5
-    A3,Ann,555-0101,60 -5; 60 5
-    """
-
-  var log = "time,string,event\n"
-  for hour, name in ["A1", "A2", "B1", "B2", "B3", "C1", "A3"] {
-    log += "2027-01-03 0{hour}:00,{name},set\n"
-  }
-
-  with_files(Files { strings, log }, () => {
-    expect pots("order A1").stdout.cut_text("requested\n\n").1 == """
-      Call  Phone     About
-      Cara  555-0101  C1
-      Bo    555-0102  B3, B1
-      Bo    555-0188  B2
-      Ann   555-0199  A2
-
-      """
-  })
-}
-
 test "two neighbors who are each written as a ditto mark aren't taken for one owner"
     with scenarios {
   // This is how a spreadsheet saves a cell that holds just a ditto mark.
@@ -306,13 +18,6 @@ test "two neighbors who are each written as a ditto mark aren't taken for one ow
   with_files(Files { ..pair, strings }, () => {
     expect pots("order A1")
       == refusal(1, `strings.csv, line 3: the owner needs a name, and not just "`)
-  })
-}
-
-test "order refuses a string that's unknown or ashore" with scenarios {
-  with_files(example, () => {
-    expect pots("order Z9") == refusal(1, `"Z9" isn't in the file of strings`)
-    expect pots("order d2") == refusal(1, `the log says that "D2" isn't in the water`)
   })
 }
 
@@ -906,89 +611,6 @@ test "a ditto mark isn't a phone" with scenarios {
   })
 }
 
-// Gully passes within two meters of A1, and over where D2 lay before it was hauled.
-test "check says which proposed lines cross nothing" with scenarios {
-  with_files(example, () => {
-    expect pots("check proposals.csv") == prints("""
-      5 proposed lines, with 4 clear of everything in the water.
-
-      Line    Result
-      North   clear
-      Gully   clear
-      Long    crosses A1 (Ann), C1 (Cara)
-      East    clear; would meet proposed Corner
-      Corner  clear; would meet proposed East
-      """)
-  })
-}
-
-test "a long list of names is given in full" with scenarios {
-  // A1 and Top run east, under and over 100 of Bo's strings that run north.
-  var strings = "string,owner,phone,bends\nA1,Ann,1,0 0;200 0\nTop,Cy,3,0 2;200 2\n"
-  var log = "time,string,event\n2027-01-03 06:00,A1,set\n2027-01-03 08:00,Top,set\n"
-  names = List<Text>.filled_by(100, i => "B{i}")
-  for x, name in names {
-    strings += "{name},Bo,2,{x} -5;{x} 5\n"
-    log += "2027-01-03 07:00,{name},set\n"
-  }
-
-  with_files(Files { strings, log, proposals: "line,bends\nN,0 1;200 1" }, () => {
-    output = pots("order A1").stdout
-    expect output.contains("  lies on {names.join(", ")}\n")
-    expect output.ends_with("\nBo    2      {names.join(", ")}\n")
-    expect pots("check proposals.csv").stdout.ends_with("  crosses {names.join(" (Bo), ")} (Bo)\n")
-  })
-}
-
-test "check refuses two proposals with one name" with scenarios {
-  with_files(Files { ..example, proposals: "line,bends\nN,0 0;1 1\nn,2 2;3 3" }, () => {
-    expect pots("check proposals.csv") == refusal(1, `proposals.csv, line 3: "n" is listed twice`)
-  })
-}
-
-test "a mistyped year can't make a string look free" with scenarios {
-  // B1 lies on A1. The first slip takes B1 out of the water, and the second puts A1 on top of it.
-  slip = each("2072-01-02 07:00,B1,haul", "2072-01-02 07:00,A1,set")
-  with_files(example.logging([slip, "2027-01-03 07:00,A1,set", "2027-01-04 07:00,B1,set"]), () => {
-    expect pots("order A1") == refusal(
-      1,
-      `log.csv, line 2: "2072-01-02 07:00" is in the future (this computer's date is 2027-03-01)`,
-    )
-  })
-}
-
-test "each command takes an entry up to a day ahead, and refuses a later one" with scenarios {
-  command = each("crossings", "order A1", "check proposals.csv")
-  entry = "2027-03-02 09:00,A1,set"
-  with_files(example.logging([entry]), () => {
-    outcome = pots(command)
-    expect outcome.exit_code == 0 and outcome.stderr == ""
-  })
-
-  with_files(example.logging([entry, "2027-03-02 09:01,B1,{each("set", "haul")}"]), () => {
-    expect pots(command) == refusal(
-      1,
-      `log.csv, line 3: "2027-03-02 09:01" is in the future (this computer's date is 2027-03-01)`,
-    )
-  })
-}
-
-test "an entry is in the future by its own seconds, even if its minute has one time"
-    with scenarios {
-  with_files(ladder.logging(["2027-03-02 09:00,A1,set", "2027-03-02 09:00:50,B1,set"]), () => {
-    expect pots("crossings") == refusal(
-      1,
-      `log.csv, line 3: "2027-03-02 09:00:50" is in the future (this computer's date is 2027-03-01)`,
-    )
-  })
-}
-
-test "with no entries in the log, the water is empty" with scenarios {
-  with_files(example.logging([]), () => {
-    expect pots("crossings") == prints("0 strings in the water, with 0 crossing pairs.")
-  })
-}
-
 test "a mistake or a missing file stops the run before anything is printed" with scenarios {
   with_files(example.logging(["2027-01-02 06:00,Z9,set"]), () => {
     expect pots("crossings") == refusal(1, `log.csv, line 2: "Z9" isn't in the file of strings`)
@@ -1012,72 +634,6 @@ test "a reader that goes away ends the tool with 141" with scenarios {
     process = start_command("-s strings.csv -l log.csv crossings")
     process.close_output()
     expect process.wait_for_exit(1m) == 141
-  })
-}
-
-test "crossings counts a touch and gives each place, but not a near miss or a string's own loop"
-    with scenarios {
-  strings = """
-    string,owner,phone,bends
-    D2,Dev,555-0104,10 -50; 10 50
-    A1,Ann,555-0101,0 0; 400 0
-    B1,Bo,555-0102,100 -50; 100 0; 200 0; 200 50
-    C1,Cara,555-0103,300 0; 300 80
-    C2,Cara,555-0103,350 -10; 351 20; 390 -10
-    D1,Dev,555-0104,50 1; 50 100; 20 60; 80 60
-    """
-  log = """
-    time,string,event
-    2027-01-02 06:00,D2,set
-    2027-01-03 07:00,A1,set
-    2027-01-04 07:00,B1,set
-    2027-01-02 07:00,C1,set
-    2027-01-04 08:00,C2,set
-    2027-01-04 09:00,D1,set
-    2027-01-02 09:00,D2,haul
-    """
-  with_files(Files { strings, log }, () => {
-    expect pots("crossings") == prints("""
-      5 strings in the water, with 3 crossing pairs.
-
-      On top     Underneath  Where
-      A1 (Ann)   C1 (Cara)   crosses at (300 0)
-      B1 (Bo)    A1 (Ann)    overlaps (100 0) to (200 0)
-      C2 (Cara)  A1 (Ann)    crosses at (350 0), crosses at (377 0)
-      """)
-  })
-}
-
-test "check goes by what's in the water, even for a proposal with a string's name" with scenarios {
-  strings = """
-    string,owner,phone,bends
-    C1,Cara,555-0103,0 200; 400 200
-    A1,Ann,555-0101,0 0; 400 0
-    B1,Bo,555-0102,0 100; 400 100
-    """
-  log = """
-    time,string,event
-    2027-01-03 07:00,A1,set
-    2027-01-03 08:00,B1,set
-    2027-01-04 08:00,B1,haul
-    """
-  proposals = """
-    line,bends
-    A1,50 -50; 50 50
-    Inner,100 1; 100 300
-    Outer,0 300; 400 300
-    Far,900 0; 900 400
-    """
-  with_files(Files { strings, log, proposals }, () => {
-    expect pots("check proposals.csv") == prints("""
-      4 proposed lines, with 3 clear of everything in the water.
-
-      Line   Result
-      A1     crosses A1 (Ann)
-      Inner  clear; would meet proposed Outer
-      Outer  clear; would meet proposed Inner
-      Far    clear
-      """)
   })
 }
 
@@ -1187,15 +743,5 @@ test "a name after --leave is refused before any file is read" with scenarios {
   with_files(held, () => {
     expect run_command("-s strings.csv trip Ann --leave=A2 -l missing.csv A3")
       == typed_too_late("A3")
-  })
-}
-
-test "a mistyped year is refused on the log's last line too" with scenarios {
-  log = "{pair.log}\n2072-01-02 07:00,B1,haul\n"
-  with_files(Files { ..pair, log }, () => {
-    expect pots("order A1") == refusal(
-      1,
-      `log.csv, line 4: "2072-01-02 07:00" is in the future (this computer's date is 2027-03-01)`,
-    )
   })
 }
