@@ -109,21 +109,3 @@ pub const tied = Files {
     2027-01-03 08:00,A3,set
     """,
 }
-
-// A2 lies on A1, and is tied with A3.
-pub const held = Files {
-  strings: """
-    string,owner,phone,bends
-    D1,Dev,555-0104,900 0; 900 100
-    A1,Ann,555-0101,0 0; 400 0
-    A2,Ann,555-0101,200 -100; 200 300
-    A3,Ann,555-0101,0 200; 400 200
-    """,
-  log: """
-    time,string,event
-    2027-01-02 07:00,D1,haul
-    2027-01-03 07:00,A1,set
-    2027-01-04 07:00,A2,set
-    2027-01-04 07:00,A3,set
-    """,
-}

@@ -1,7 +1,7 @@
 // A trip's option --leave: what it does, when it's refused, and where it may be typed.
 import random
 import server/scenarios { CommandResult, run_command }
-import ./fixtures { held, reset, three, tied }
+import ./fixtures { reset, three, tied }
 import ./harness { Files, pots, prints, refusal, with_files }
 
 const soak = Files {
@@ -186,6 +186,24 @@ test "a string can't be left if a tie may put it in the way" with scenarios {
     expect pots("trip Ann A1 A2 A3 {left} --leave {left}")
       == refusal(1, "\"{left}\" can't be left, as it must come up before A3, and {uncertain}")
   })
+}
+
+// A2 lies on A1, and is tied with A3.
+const held = Files {
+  strings: """
+    string,owner,phone,bends
+    D1,Dev,555-0104,900 0; 900 100
+    A1,Ann,555-0101,0 0; 400 0
+    A2,Ann,555-0101,200 -100; 200 300
+    A3,Ann,555-0101,0 200; 400 200
+    """,
+  log: """
+    time,string,event
+    2027-01-02 07:00,D1,haul
+    2027-01-03 07:00,A1,set
+    2027-01-04 07:00,A2,set
+    2027-01-04 07:00,A3,set
+    """,
 }
 
 test "a refusal tells what a left string holds down from what it may" with scenarios {
