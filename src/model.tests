@@ -1,9 +1,9 @@
 // Compares what the commands print with a slow model of SPEC.md, which calls none of their code.
 // The grounds are small and each has few times, so that touches, overlaps and ties are common.
 import random
-import server/scenarios { CommandResult, run_command, write_file }
+import server/scenarios { CommandResult }
 import ./chart { expect_places, legs_meet }
-import ./main as command
+import ./commands/harness { Files, pots, with_files }
 
 type Meter = Int where -3 <= it <= 3
 type Spot = (Meter, Meter)
@@ -67,6 +67,12 @@ fn down_since(gear: Gear) -> Tick? {
   }
 
   since
+}
+
+fn is_down(gear: Gear) -> Bool { down_since(gear) is not none }
+
+fn strings_down(all: [Gear]) -> List<Size> {
+  List<Size>.filled_by(all.size, string => string).filter(string => is_down(all[string]))
 }
 
 // How many ticks after `lower` was set `upper` was, if both are down and they meet.
@@ -164,19 +170,15 @@ fn recorded_gear(grounds: Grounds) -> List<Gear> {
   })
 }
 
-fn on_grounds(grounds: Grounds, scene: fn()) {
-  scenarios.run(command.main, autostart: false, () => {
-    write_file("strings", strings_file(grounds))
-    write_file("log", log_file(grounds))
-    scene()
-  })
+fn files_of(grounds: Grounds) -> Files {
+  Files { strings: strings_file(grounds), log: log_file(grounds) }
 }
 
 type Rows = List<List<Text>>
 
 // Runs a command, and returns the cells of each line that it prints.
 fn run(arguments: Str) -> Rows {
-  outcome = run_command("-s strings -l log {arguments}")
+  outcome = pots(arguments)
   expect outcome.exit_code == 0 and outcome.stderr == ""
   outcome.stdout.lines().map(
     line => line.split_text("  ").filter(cell => not cell.is_blank()).map(cell => "{cell.trim()}")
@@ -200,9 +202,9 @@ test "crossings matches the model" (grounds: Grounds) with scenarios {
     }
   }
 
-  strings = counted(all.count(gear => down_since(gear) is not none), "string")
+  strings = counted(strings_down(all).size, "string")
   pairs = counted(on_top.size + tied.size, "crossing pair")
-  on_grounds(grounds, () => {
+  with_files(files_of(grounds), () => {
     lines = run("crossings")
     for cells in lines.filter(cells => cells.size == 3 and cells[2] != "Where") {
       (some(one), some(other)) = (string_in(cells[0]), string_in(cells[1])) else panic("{cells}")
@@ -218,11 +220,11 @@ test "crossings matches the model" (grounds: Grounds) with scenarios {
 
 test "the order for each string matches the model" (grounds: Grounds) with scenarios {
   all = recorded_gear(grounds)
-  on_grounds(
-    grounds,
+  with_files(
+    files_of(grounds),
     () => for requested, name in names {
-      if down_since(all[requested]) is none {
-        refusal = run_command("-s strings -l log order {name}")
+      if not is_down(all[requested]) {
+        refusal = pots("order {name}")
         expect refusal.exit_code == 1 and refusal.stdout == ""
         continue
       }
@@ -378,11 +380,9 @@ fn understood(all: [Gear], asked: TripAsked) -> (Member, List<Size>)? {
     else return none
 
   var requested = Set<Size>.of(asked.named.map(string => Size(string))).keys()
-  if requested.any(string => down_since(all[string]) is none) { return none }
-  for string, gear in all {
-    if asked.named.is_empty() and gear.owner == owner and down_since(gear) is not none {
-      requested.push(string)
-    }
+  if requested.any(string => not is_down(all[string])) { return none }
+  if asked.named.is_empty() {
+    requested = strings_down(all).filter(string => all[string].owner == owner)
   }
 
   if not asked.leave.all(string => requested.has(string)) { return none }
@@ -420,14 +420,13 @@ fn held_down_refusal(all: [Gear], requested: [Size], left: [Size]) -> Text? {
 fn expect_trip(grounds: Grounds, asked: TripAsked) {
   all = recorded_gear(grounds)
   (owner, requested) = understood(all, asked) else {
-    refusal = run_command("-s strings -l log {trip_command(asked)}")
+    refusal = pots(trip_command(asked))
     expect refusal.exit_code == 1 and refusal.stdout == ""
     return
   }
 
   if held_down_refusal(all, requested, left_strings(asked)) is some(stderr) {
-    expect run_command("-s strings -l log {trip_command(asked)}")
-      == CommandResult { exit_code: 1, stderr }
+    expect pots(trip_command(asked)) == CommandResult { exit_code: 1, stderr }
   } else {
     lines = run(trip_command(asked))
     for string, gear in all {
@@ -446,9 +445,9 @@ fn mentions(lines: Rows, name: Str) -> Bool {
 
 test "each owner's trips match the model" (grounds: Grounds, named: Named) with scenarios {
   all = recorded_gear(grounds)
-  down = named.filter(string => down_since(all[string]) is not none)
-  on_grounds(
-    grounds,
+  down = named.filter(string => is_down(all[string]))
+  with_files(
+    files_of(grounds),
     () => for ask in Ask.all {
       for strings in Set<List<Position>>.of([[], named, down]) {
         expect_trip(grounds, TripAsked { ask, named: strings })
@@ -460,12 +459,11 @@ test "each owner's trips match the model" (grounds: Grounds, named: Named) with 
 test "trips that leave strings match the model" (grounds: Grounds, ask: Ask, leave: Named)
     with scenarios {
   all = recorded_gear(grounds)
-  var down = List<Position>.filled_by(all.size, string => string)
-  down.retain(string => down_since(all[string]) is not none)
+  var down = strings_down(all).map(string => Position(string))
   var rng = random.new(grounds.seed)
   rng.shuffle(edit down)
-  on_grounds(
-    grounds,
+  with_files(
+    files_of(grounds),
     () => for named in [[], down] {
       expect_trip(grounds, TripAsked { ask, named, leave })
 
@@ -486,22 +484,23 @@ fn crossed_by(all: [Gear], string: Size, among: [Size]) -> List<Size> {
 data Step { pile: Int, tick: Tick, strings: List<Size> }
 
 fn trip_steps(all: [Gear], requested: [Size]) -> List<Step> {
-  var left = Set.of(requested.flat_map(string => in_the_way(all, string, 0).keys())).keys().sorted()
+  var unplanned =
+    Set.of(requested.flat_map(string => in_the_way(all, string, 0).keys())).keys().sorted()
   var steps = List<Step>(), pile = 0
   for first in requested {
-    if not left.has(first) { continue }
+    if not unplanned.has(first) { continue }
     pile += 1
     var linked = Set<Size>.of([first])
     for _ in all {
-      linked.extend(linked.keys().flat_map(string => crossed_by(all, string, left)))
+      linked.extend(linked.keys().flat_map(string => crossed_by(all, string, unplanned)))
     }
 
     for tick in reverse 0..4 {
-      strings = left.filter(string => linked.has(string) and down_since(all[string]) == tick)
+      strings = unplanned.filter(string => linked.has(string) and down_since(all[string]) == tick)
       if strings.size > 0 { steps.push(Step { pile, tick, strings }) }
     }
 
-    left.retain(string => not linked.has(string))
+    unplanned.retain(string => not linked.has(string))
   }
 
   steps
@@ -539,7 +538,7 @@ fn trip_report(grounds: Grounds, owner: Member, requested: [Size], asked: TripAs
   ]
   ashore = List<Size>
     .filled_by(all.size, string => string)
-    .filter(string => all[string].owner == owner and down_since(all[string]) is none)
+    .filter(string => all[string].owner == owner and not is_down(all[string]))
   if asked.named.is_empty() and ashore.size > 0 { summary.push(["Ashore: {listed(ashore)}."]) }
   if asked.leave.size > 0 {
     summary.push(["Left to soak: {listed(left_strings(asked))}."])
@@ -597,10 +596,9 @@ test "a trip is safe with any piles in any order, and isn't if a string goes bac
 ) with scenarios {
   all = recorded_gear(grounds)
   var rng = random.new(grounds.seed)
-  var bottom_up = List<Size>.filled_by(all.size, string => string)
-  bottom_up.retain(string => down_since(all[string]) is not none)
-  on_grounds(
-    grounds,
+  var bottom_up = strings_down(all)
+  with_files(
+    files_of(grounds),
     () => for count in 1..=bottom_up.size {
       rng.shuffle(edit bottom_up)
       named = bottom_up[..count].map(string => names[string])
@@ -636,10 +634,9 @@ test "a trip is safe with any piles in any order, and isn't if a string goes bac
 test "leaving strings is like not naming them, unless that trip would haul one" (grounds: Grounds)
     with scenarios {
   all = recorded_gear(grounds)
-  var down = List<Size>.filled_by(all.size, string => string), rng = random.new(grounds.seed)
-  down.retain(string => down_since(all[string]) is not none)
-  on_grounds(
-    grounds,
+  var down = strings_down(all), rng = random.new(grounds.seed)
+  with_files(
+    files_of(grounds),
     () => for count in 1..down.size {
       rng.shuffle(edit down)
       left = down[count..].sorted()
@@ -647,7 +644,7 @@ test "leaving strings is like not naming them, unless that trip would haul one" 
       arguments = "trip Di {down.map(string => names[string]).join(" ")} {options}"
       var plain = run("trip Di {down[..count].map(string => names[string]).join(" ")}")
       if plain.filter_map(cells => told(cells)).any(row => left.has(row.string)) {
-        refusal = run_command("-s strings -l log {arguments}")
+        refusal = pots(arguments)
         expect refusal.exit_code == 1 and refusal.stdout == ""
       } else {
         plain.insert(2, ["Left to soak: {listed(left)}."])
@@ -683,8 +680,7 @@ test "a report warns of just the strings that the log can't account for" (ground
     commands.push("trip Di {listed(bottom_up).replace(",", "")}")
   }
 
-  on_grounds(grounds, () => {
-    write_file("log", log)
+  with_files(Files { ..files_of(grounds), log }, () => {
     for arguments in commands {
       lines = run(arguments)
       column = lines[..4].filter_map(cells => cells.find("String"))[0]
@@ -716,9 +712,7 @@ test "check matches the model" (grounds: Grounds, proposed: Proposed) with scena
     file += "{names[at]},{bends(rope)}\n"
     var crossed = List<Text>(), met = List<Size>()
     for i, gear in recorded_gear(grounds) {
-      if down_since(gear) is not none and ropes_meet(gear.rope, rope) {
-        crossed.push(label(grounds.gear, i))
-      }
+      if is_down(gear) and ropes_meet(gear.rope, rope) { crossed.push(label(grounds.gear, i)) }
     }
 
     for i, other in proposed {
@@ -733,8 +727,7 @@ test "check matches the model" (grounds: Grounds, proposed: Proposed) with scena
 
   summary =
     "{counted(proposed.size, "proposed line")}, with {clear} clear of everything in the water."
-  on_grounds(grounds, () => {
-    write_file("new", file)
-    expect run("check new") == [[summary]] + table_of([["Line", "Result"]], rows)
+  with_files(Files { ..files_of(grounds), proposals: file }, () => {
+    expect run("check proposals.csv") == [[summary]] + table_of([["Line", "Result"]], rows)
   })
 }
