@@ -193,7 +193,7 @@ There is one file of strings and one log, so giving `-s` or `-l` twice is refuse
   06:30:50. 06:30:00 has seconds, and 06:29:59 is always before 06:30.
 
 ### If you keep the files
-`pots` can't see these mistakes, and each can give a wrong answer with no warning.
+`pots` can't check these for you, and a slip in any of them can give a wrong answer with no warning.
 
 - **Log only what has happened.** An entry up to a day ahead counts as done, so never log a planned
   haul. Its string would count as ashore while it's still down, and a boat could be told that
@@ -230,16 +230,19 @@ There is one file of strings and one log, so giving `-s` or `-l` twice is refuse
 | 3 | Output was lost. If a pipe was closed, the code is 141. |
 
 ## What's proved
-These hold for every input, once the files have been read into names, bends and times. They're about
-the lists that a report is made from, and not its text. They assume that Stet's libraries are right.
+These hold for every input, once the files have been read into names, bends and times. Each is
+proved of the part of the program that works it out, and ends at the lists that a report is made
+from, or at the few words that are quoted here. The proofs assume that Stet's libraries are right.
 
 - **Crossings.** Two lines count as crossing exactly when they share a point. Each pair that crosses
   is listed once, with the later string on top, or as uncertain if their recorded times are equal.
-- **The water.** A string is in the water exactly when it has a set with nothing logged for it
-  later. A time without seconds never leads to a guess about which string is later, or whether one
-  is ashore. No report rests on an entry that's more than a day ahead of the clock's reading.
+- **The water.** Going by recorded times, a string is in the water exactly when it has a set with
+  nothing logged for it later. A time without seconds never leads to a guess about which string is
+  later, or whether one is ashore. No report rests on an entry that's more than a day ahead of the
+  clock's reading.
 - **An order** has each string after all that lie on it. It has everything that lies on or is tied
-  with any of its strings, and nothing more. It says "Nothing lies on" only when that's so.
+  with any of its strings, and nothing more. It says "Nothing lies on" exactly when no string in the
+  water lies on yours or is tied with it.
 - **A trip** has just the strings that the requested ones' orders have. A boat that follows it never
   lifts a string from under another, if the files are right and it lifts the upper string of each
   tie first. It may take the piles in any order, or skip some. No string waits longer than the last
@@ -249,7 +252,7 @@ the lists that a report is made from, and not its text. They assume that Stet's 
   If you name no strings, each with your phone is requested or is in one of the lists to mention.
 - **Calls and warnings.** Given a list of strings, the people to call are exactly their owners,
   apart from the one who asked, and the warnings are exactly those of the two rules above.
-- **A proposed line** is called clear exactly when it crosses nothing in the water.
+- **A proposed line** is called "clear" exactly when it crosses nothing in the water.
 
 No index or sum in the program's own code can fail. Four assumptions, in src/places.stet and
 src/sheets.stet, are checked as it runs, and would stop it. `stet prove --list-claims` lists all of
